@@ -1,0 +1,2 @@
+# mailroom
+Delivers scanned mail through nested groups and absence forwarding into mail folders.

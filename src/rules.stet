@@ -1,0 +1,53 @@
+// The rules of an office: who has a desk, who is in which group, and who forwards mail when.
+import time { Date }
+
+// A desk is a folder that's named after its person, and Linux allows no longer name.
+const max_name_bytes = 255
+
+// A name is safe as a folder's name and on a line of a receipt, and has only one spelling.
+pub type Name = Text where is_name(it)
+
+fn is_name(text: Str) -> Bool {
+  text.size <= max_name_bytes
+    and text.get(0) is some('a'..='z' | '0'..='9')
+    and text.bytes.all(byte => byte is 'a'..='z' | '0'..='9' | '.' | '_' | '-')
+}
+
+pub data NotAName { text: Text }
+
+pub NotAName is Shown {
+  fn text(self) -> LogLine {
+    "{@text} isn't a name, which is a letter or digit and then up to 254 of those or . _ -"
+  }
+}
+
+pub fn parse_name(text: Str) -> Name { Name.of(text.lower_ascii()) else fail NotAName { text } }
+
+// Both days are included. A forward with no last day never ends.
+pub data Forward { first_day: Date, last_day: Date?, targets: List<Name> }
+
+// A role, a department and any other group differ only in what the rules file calls them.
+pub type Kind = person | group(members: List<Name>)
+
+pub data Entry { kind: Kind, forwards: List<Forward> = [] }
+pub data Rules { entries: Map<Name, Entry> }
+
+// What happens to a letter that has reached a name.
+pub type Step = desk | expand(members: List<Name>) | forward(targets: List<Name>) | unknown
+
+fn Forward.applies_on(self, day: Date) -> Bool {
+  @first_day <= day and (@last_day is none or (@last_day is some(last) and day <= last))
+}
+
+pub fn Rules.step(self, name: Name, day: Date) -> Step {
+  entry = @entries.get(name) else return :unknown
+  forwards = entry.forwards.filter(forward => forward.applies_on(day))
+  if not forwards.is_empty() {
+    return :forward(forwards.flat_map(forward => forward.targets))
+  }
+
+  match entry.kind {
+    :person => :desk
+    :group(members) => :expand(members)
+  }
+}
