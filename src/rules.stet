@@ -35,6 +35,14 @@ pub data Rules { entries: Map<Name, Entry> }
 // What happens to a letter that has reached a name.
 pub type Step = desk | expand(members: List<Name>) | forward(targets: List<Name>) | unknown
 
+// The names that the letter is passed on to.
+pub fn Step.next(self) -> [Name] {
+  match self {
+    :expand(names) | :forward(names) => names
+    :desk | :unknown => []
+  }
+}
+
 fn Forward.applies_on(self, day: Date) -> Bool {
   @first_day <= day and (@last_day is none or (@last_day is some(last) and day <= last))
 }

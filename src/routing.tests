@@ -1,0 +1,147 @@
+import ./rules_file
+
+fn january(day: Int) -> Date { Date.of(2027, 1, day) else panic("that's a date") }
+
+fn described(text: Str, addresses: [Name], day: Int = 1) -> List<Text> {
+  routing = route(rules_file.parse(text), addresses, january(day))
+  routing.desks.map(desk => desk.describe())
+    + routing.dead_ends.map(dead_end => dead_end.describe())
+}
+
+const company = """
+  person ann bob carl
+  department sales: ann export
+  department export: ann bob
+  role treasurer:
+  forward ann 2027-01-10..2027-01-20: bob
+  forward bob 2027-01-20..2027-01-25: ann
+  forward bob 2027-01-30: sales
+  """
+
+test "someone in several groups gets one copy, by the shortest route" {
+  expect described(company, ["sales", "export", "sales"]) == ["sales > ann", "export > bob"]
+}
+
+test "an absent person's mail goes to their stand-in" {
+  expect described(company, ["ann"], 10) == ["ann (away) > bob"]
+}
+
+test "a loop with a way out isn't a dead end" {
+  expect described(company, ["bob"], 30) == ["bob (away) > sales > ann"]
+}
+
+test "each dead end is reported, and doesn't keep the letter from others" {
+  expect described(company, ["sales", "treasurer", "zed", "carl"], 20) == [
+    "carl",
+    "treasurer: has no members",
+    "zed: no such name",
+    "sales > ann: loop with no real recipient, among ann, bob",
+  ]
+}
+
+test "a forward to oneself is a loop" {
+  expect described("person ann\nforward ann 2027-01-01: ann", ["ann"])
+    == ["ann: loop with no real recipient, among ann"]
+}
+
+test "a long chain of groups doesn't run out of stack" {
+  chain = List.filled_by(50_000, i => "group g{i}: g{i + 1}\n").join("")
+  routing = route(rules_file.parse("{chain}person g50000"), ["g0"], january(1))
+  expect routing.desks.map(desk => desk.via.size) == [50_000]
+}
+
+// The model. With so few names and days, generated rules are full of overlaps and loops.
+type Who = ann | bob | carl | sales | export | boss
+type Day = Int where 1 <= it <= 3
+
+data Absence { who: Who, first: Day, extra_days: Day?, to: Who }
+data Company { members: List<(Who, Who)>, absences: List<Absence> }
+
+fn Who.is_person(self) -> Bool { self is :ann | :bob | :carl }
+
+fn Company.text(self) -> Text {
+  var text = "person ann bob carl\n"
+  for group in Who.all.filter(who => not who.is_person()) {
+    members = @members.filter(pair => pair.0 == group).map(pair => pair.1.name)
+    text.add("group {group.name}: {members.join(" ")}\n")
+  }
+
+  for absence in @absences {
+    last = if absence.extra_days is some(days) { "{january(absence.first + days - 1)}" } else { "" }
+    text.add("forward {absence.who.name} {january(absence.first)}..{last}: {absence.to.name}\n")
+  }
+
+  text
+}
+
+fn Company.stand_ins(self, who: Who, day: Day) -> List<Who> {
+  @absences
+    .filter(absence => absence.who == who and absence.first <= day)
+    .filter(absence => day < absence.first + (absence.extra_days else 99))
+    .map(absence => absence.to)
+}
+
+fn Company.is_at_desk(self, who: Who, day: Day) -> Bool {
+  who.is_person() and @stand_ins(who, day).is_empty()
+}
+
+fn Company.passes(self, from: Who, to: Who, day: Day) -> Bool {
+  stand_ins = @stand_ins(from, day)
+  if stand_ins.is_empty() {
+    not from.is_person() and @members.has((from, to))
+  } else {
+    stand_ins.has(to)
+  }
+}
+
+// Everyone who is one or more steps from `start`.
+fn Company.beyond(self, start: Who, day: Day) -> List<Who> {
+  var found = List<Who>()
+  for _ in Who.all {
+    found = Who.all.filter(to => ([start] + found).any(from => @passes(from, to, day)))
+  }
+
+  found
+}
+
+fn named(name: Str) -> Who { Who.from_name(name) else panic("{name} is in no rule") }
+
+fn Company.expect_true_route(self, found: Route, addresses: [Who], day: Day) {
+  path = found.via.map(hop => named(hop.name)) + [named(found.end)]
+  expect addresses.has(path[0])
+  for at, hop in found.via {
+    expect @passes(path[at], path[at + 1], day)
+    expect hop.is_forward == not @stand_ins(path[at], day).is_empty()
+  }
+}
+
+test "routing agrees with a slow model" (model: Company, addresses: List<Who>, day: Day) {
+  names = addresses.map(who => rules.parse_name(who.name))
+  routing = route(rules_file.parse(model.text()), names, january(day))
+  reached = Who.all.filter(
+    who => addresses.any(address => address == who or model.beyond(address, day).has(who))
+  )
+
+  expect routing.desks.map(desk => desk.end).sorted().join(" ")
+    == reached.filter(who => model.is_at_desk(who, day)).map(who => who.name).join(" ")
+
+  // A name is stuck if it has no desk and leads to none. Every such name has to be reported, unless
+  // all it does is pass the letter on to others that are stuck.
+  stuck = reached.filter(who => {
+    ahead = model.beyond(who, day)
+    not ([who] + ahead).any(other => model.is_at_desk(other, day))
+      and (ahead.is_empty() or ahead.has(who))
+  })
+
+  reported = routing.dead_ends.flat_map(dead_end => if dead_end.reason is :closed_loop(among) {
+    copy among
+  } else {
+    [dead_end.route.end]
+  })
+
+  expect reported.sorted().join(" ") == stuck.map(who => who.name).sorted().join(" ")
+  expect addresses.is_empty() or not routing.desks.is_empty() or not routing.dead_ends.is_empty()
+  for found in routing.desks + routing.dead_ends.map(dead_end => dead_end.route) {
+    model.expect_true_route(found, addresses, day)
+  }
+}
