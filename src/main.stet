@@ -1,18 +1,56 @@
 // The mailroom command. README.md describes it.
 import cli
 import io
-import ./rules_file
+import time { Date }
+import ./calendar
+import ./editions
+import ./office { Office }
+import ./routing
+import ./rules { Name }
 
-// Checks a rules file.
-data Options { file: cli.File }
+// Delivers scanned mail through nested groups and absence forwarding, one copy for each desk.
+data Options {
+  office: cli.File,  // the folder that holds the rules, the spool and the desks
+  command: Command,
+}
 
-Options is cli.Cli { file as "FILE" }
+type Command =
+  | rules(file: cli.File)                    // check a rules file, and put it in force
+  | route(address: Addresses, RouteOptions)  // show where a letter would go
+
+type Addresses = List<Text> where it.size > 0
+
+data RouteOptions {
+  on: Date?,  // the day to route it on, if not today
+}
+
+Options is cli.Cli { office as "OFFICE", command as "COMMAND" }
+RouteOptions is cli.Cli { on as "--on DAY" }
 
 fn main() -> u8 {
   options = cli.read<Options>("mailroom") catch e { return cli.report(e) }
-  _ = rules_file.parse(io.read_text(options.file.path())) catch e {
-    return io.report(1, "mailroom: {e}")
-  }
+  run(options.office.path(), options.command) catch e { io.report(1, "mailroom: {e}") }
+}
 
+fn run(path: Path, command: Command) -> u8 {
+  match command {
+    :rules(file) => install_rules(path, file.path())
+    :route(addresses, options) => show_route(Office.open(path), parse_names(addresses), options.on)
+  }
+}
+
+fn parse_names(words: [Text]) -> List<Name> { words.map(word => rules.parse_name(word)) }
+
+fn install_rules(path: Path, file: Path) -> u8 {
+  version = editions.install(path, io.read_text(file))
+  Console.print("rules {version} are in force")
   0
+}
+
+fn show_route(office: Office, addresses: [Name], day: Date?) -> u8 {
+  edition = editions.load(office, editions.current_version(office))
+  found = routing.route(edition.rules, addresses, day else calendar.today())
+  for desk in found.desks { Console.print(desk.describe()) }
+  for dead_end in found.dead_ends { Console.print("dead end: {dead_end.describe()}") }
+  if found.dead_ends.is_empty() { 0 } else { 1 }
 }
