@@ -2,7 +2,6 @@
 // rules/current names the one in force, and is replaced in one step, so no deliverer can see half
 // of an edit.
 import codec
-import io
 import sha256
 import ./office { Office }
 import ./rules { Rules }
@@ -10,14 +9,11 @@ import ./rules_file
 
 pub data Edition { version: Text, rules: Rules }
 
-pub type Unusable = not_installed | edited(version: Text)
+pub data EditedInPlace { version: Text }
 
-pub Unusable is Shown {
+pub EditedInPlace is Shown {
   fn text(self) -> LogLine {
-    match self {
-      :not_installed => "this office has no rules yet: install some with `mailroom rules`"
-      :edited(version) => "rules {version} were edited in place: install them with `mailroom rules`"
-    }
+    "rules {@version} were edited in place: install them with `mailroom OFFICE rules`"
   }
 }
 
@@ -33,16 +29,10 @@ pub fn install(path: Path, text: Str) -> Text {
   version
 }
 
-pub fn current_version(office: Office) -> Text {
-  line = office.top.read_text("rules/current") catch io.Error { reason: :missing, .. } {
-    fail Unusable.not_installed
-  }
-
-  line.trim()
-}
+pub fn current_version(office: Office) -> Text { office.top.read_text("rules/current").trim() }
 
 pub fn load(office: Office, version: Str) -> Edition {
   text = office.top.read_text("rules/{version}.txt")
-  if version_of(text) != version { fail Unusable.edited(version) }
+  if version_of(text) != version { fail EditedInPlace { version } }
   Edition { version, rules: rules_file.parse(text) }
 }

@@ -5,6 +5,7 @@ import time { Date }
 import ./calendar
 import ./editions
 import ./office { Office }
+import ./posting
 import ./routing
 import ./rules { Name }
 
@@ -15,8 +16,9 @@ data Options {
 }
 
 type Command =
-  | rules(file: cli.File)                    // check a rules file, and put it in force
-  | route(address: Addresses, RouteOptions)  // show where a letter would go
+  | rules(file: cli.File)                     // check a rules file, and put it in force
+  | route(address: Addresses, RouteOptions)   // show where a letter would go
+  | post(scan: cli.File, address: Addresses)  // put a letter in the spool, and print its id
 
 type Addresses = List<Text> where it.size > 0
 
@@ -36,6 +38,7 @@ fn run(path: Path, command: Command) -> u8 {
   match command {
     :rules(file) => install_rules(path, file.path())
     :route(addresses, options) => show_route(Office.open(path), parse_names(addresses), options.on)
+    :post(scan, addresses) => post(Office.open(path), scan, parse_names(addresses))
   }
 }
 
@@ -53,4 +56,15 @@ fn show_route(office: Office, addresses: [Name], day: Date?) -> u8 {
   for desk in found.desks { Console.print(desk.describe()) }
   for dead_end in found.dead_ends { Console.print("dead end: {dead_end.describe()}") }
   if found.dead_ends.is_empty() { 0 } else { 1 }
+}
+
+fn post(office: Office, scan: cli.File, addresses: [Name]) -> u8 {
+  (whole, last_name) = scan.text().cut_last('/')
+  posted = posting.post(office, scan.path(), last_name else whole, addresses)
+  if posted.found_in is some(tray) {
+    Log.line("mailroom: this letter was posted before, and is in {tray.name}/")
+  }
+
+  Console.print(posted.id)
+  0
 }

@@ -1,5 +1,9 @@
 // These tests run the real main on a simulated machine.
-import server/scenarios { CommandResult, check_all_or_nothing, read_file, run_command, write_file }
+import io
+import server/scenarios {
+  check_concurrent, main_host, CommandResult, check_all_or_nothing, read_file, run_command,
+  write_file,
+}
 
 const company = """
   person ann bob carl dora
@@ -11,9 +15,11 @@ const company = """
   forward bob 2100-01-01: ann
   """
 
+const bill = "Please pay 100."
+
 // Runs a scene in an office that has the company's rules.
 fn with_office(scene: fn()) {
-  scenarios.run(main, autostart: false, files: [("company", company)], () => {
+  scenarios.run(main, autostart: false, files: [("company", company), ("bill.pdf", bill)], () => {
     _ = succeed("rules company")
     scene()
   })
@@ -69,14 +75,14 @@ test "each version of the rules is kept, and can't be edited unnoticed" with sce
     second = current_version()
     write_file("office/rules/{second}.txt", "person ann")
     expect mailroom("route ann")
-      == refusal("rules {second} were edited in place: install them with `mailroom rules`")
+      == refusal("rules {second} were edited in place: install them with `mailroom OFFICE rules`")
   })
 }
 
 test "a folder that isn't an office is refused" with scenarios {
   with_office(() => {
     expect run_command(". route ann")
-      == refusal("this office has no rules yet: install some with `mailroom rules`")
+      == refusal("this office has no rules yet: install some with `mailroom OFFICE rules`")
   })
 }
 
@@ -84,5 +90,59 @@ test "whatever fails, the old rules or the new ones are in force" with scenarios
   with_office(() => {
     write_file("next", "person zed\ngroup sales: zed")
     check_all_or_nothing("office rules next", reads: ["office route sales"])
+  })
+}
+
+// Posts the bill, and returns its id.
+fn post_bill(addresses: Str) -> Text { succeed("post bill.pdf {addresses}").trim() }
+
+// The names in one of the office's folders, which counts as empty if it's missing.
+fn names_in(folder: Str) -> List<Text> {
+  main_host().run_function(() => {
+    io.Folder.open_to_read("office").list_names(folder) catch e {
+      expect e.reason is :missing
+      []
+    }
+  })
+}
+
+test "a posted letter is in the spool, whatever happens to the scanner's file" with scenarios {
+  with_office(() => {
+    id = post_bill("sales")
+    write_file("bill.pdf", "the next page")
+    expect names_in("spool") == [id]
+    expect read_file("office/spool/{id}/{id}-bill.pdf") == bill
+  })
+}
+
+test "the same post is one letter, and any difference makes another" with scenarios {
+  with_office(() => {
+    id = post_bill("ann bob")
+    expect mailroom("post ./bill.pdf Bob ann bob") == CommandResult {
+      stdout: "{id}\n",
+      stderr: "mailroom: this letter was posted before, and is in spool/\n",
+    }
+
+    _ = post_bill("ann")
+    write_file("other.pdf", bill)
+    _ = succeed("post other.pdf ann")
+    write_file("bill.pdf", "Please pay 200.")
+    _ = post_bill("ann")
+    expect names_in("spool").size == 4 and names_in("drafts").is_empty()
+  })
+}
+
+test "a post with no scan, no address or a malformed one is refused" with scenarios {
+  with_office(() => {
+    expect mailroom("post gone.pdf ann") == refusal(`"./gone.pdf": no such file or folder`)
+    expect mailroom("post bill.pdf").exit_code == 2
+    expect mailroom("post bill.pdf ../ann").stderr.contains("isn't a name")
+    expect names_in("spool").is_empty()
+  })
+}
+
+test "two scanners can post at once, even the same letter" with scenarios {
+  with_office(() => {
+    check_concurrent("office post bill.pdf ann", "office post bill.pdf {each("ann", "bob")}")
   })
 }

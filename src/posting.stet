@@ -1,0 +1,81 @@
+// Puts letters in the spool.
+import codec
+import file_details
+import io
+import sha256
+import ./letters { Letter }
+import ./office { Office, Tray, private_mode }
+import ./rules { Name }
+
+// There's one draft, which belongs to whoever has the intake locked.
+const draft_path = "drafts/letter"
+const unnamed_scan = "scan"
+
+// All the copies are one file, so no recipient may write to it. Their folders decide who can read.
+const scan_mode = 0o444
+
+// With the id before it, this much of a scan's name fits in the 255 bytes that Linux allows.
+const max_kept_name_bytes = 230
+
+// `found_in` is where the letter already was, if it had been posted before.
+pub data Posted { id: Text, found_in: Tray? }
+
+pub data StillBeingWritten { name: Text }
+
+pub StillBeingWritten is Shown {
+  fn text(self) -> LogLine { "{@name} is still open for writing" }
+}
+
+// A letter's id is a hash of all that's posted. So a scanner that can't tell whether its post went
+// through can repeat it, and nobody gets the letter twice.
+pub fn post(office: Office, scan_path: Path, scan_name: Str, addresses: [Name]) -> Posted {
+  scan = file_details.open_regular_file(scan_path)
+  if io.is_open_for_writing(scan_path) == true { fail StillBeingWritten { name: scan.name } }
+
+  _intake = office.lock_intake()
+  office.top.remove_tree(draft_path)
+  office.top.make_folders(draft_path, private_mode)
+  draft = office.top.subfolder(draft_path)
+
+  var hash = sha256.Sha256.new()
+  hash.add("{scan_name}\0{Set.of(addresses).keys().sorted().join(" ")}\0")
+  copy_scan(scan, draft, edit hash)
+  id = codec.hex(hash.digest()[..10])
+
+  if office.find(id) is some(tray) {
+    office.top.sync(Tray.spool.name)  // Whoever posted it may have been killed before this sync.
+    office.top.remove_tree(draft_path)
+    return Posted { id, found_in: tray }
+  }
+
+  letter = Letter { file_name: file_name_for(id, scan_name), addresses }
+  draft.rename(unnamed_scan, letter.file_name)
+  letter.save(draft)
+  office.top.rename_new(draft_path, Tray.spool.path_of(id))
+  Posted { id, found_in: none }
+}
+
+// The scan is copied and not linked, since a scanner may write its next page over the same file.
+fn copy_scan(scan: io.File, draft: io.Folder, edit hash: sha256.Sha256) {
+  copied = draft.create_new(unnamed_scan, none)
+  scan.fail_if_changed(() => scan.read_with(piece => {
+    hash.add(piece)
+    copied.add(piece)
+  }))
+
+  file_details.set_metadata(copied, mode: scan_mode)
+  copied.sync()
+}
+
+// A long name loses its start, so that it keeps its extension.
+fn file_name_for(id: Str, scan_name: Str) -> Text {
+  var printable = ""
+  for char in scan_name.chars {
+    printable.push_char(if char.is_unsafe_to_print() { '_' } else { char })
+  }
+
+  "{id}-{printable.last_bytes(max_kept_name_bytes)}"
+}
+
+expect file_name_for("1f", "two\nlines.pdf") == "1f-two_lines.pdf"
+expect file_name_for("1f", "{"é".repeat(125)}.pdf") == "1f-{"é".repeat(113)}.pdf"
