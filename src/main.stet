@@ -8,6 +8,7 @@ import ./office { Office }
 import ./posting
 import ./routing
 import ./rules { Name }
+import ./spool_run
 
 // Delivers scanned mail through nested groups and absence forwarding, one copy for each desk.
 data Options {
@@ -19,6 +20,7 @@ type Command =
   | rules(file: cli.File)                     // check a rules file, and put it in force
   | route(address: Addresses, RouteOptions)   // show where a letter would go
   | post(scan: cli.File, address: Addresses)  // put a letter in the spool, and print its id
+  | deliver                                   // deliver the letters in the spool
 
 type Addresses = List<Text> where it.size > 0
 
@@ -39,6 +41,7 @@ fn run(path: Path, command: Command) -> u8 {
     :rules(file) => install_rules(path, file.path())
     :route(addresses, options) => show_route(Office.open(path), parse_names(addresses), options.on)
     :post(scan, addresses) => post(Office.open(path), scan, parse_names(addresses))
+    :deliver => if spool_run.once(Office.open(path)) { 0 } else { 1 }
   }
 }
 

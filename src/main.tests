@@ -1,8 +1,9 @@
 // These tests run the real main on a simulated machine.
+import file_details
 import io
 import server/scenarios {
-  check_concurrent, main_host, CommandResult, check_all_or_nothing, read_file, run_command,
-  write_file,
+  check_concurrent, main_host, move_clock, CommandResult, check_all_or_nothing, read_file,
+  run_command, write_file,
 }
 
 const company = """
@@ -144,5 +145,115 @@ test "a post with no scan, no address or a malformed one is refused" with scenar
 test "two scanners can post at once, even the same letter" with scenarios {
   with_office(() => {
     check_concurrent("office post bill.pdf ann", "office post bill.pdf {each("ann", "bob")}")
+  })
+}
+
+// Everyone with mail on their desk, once for each file there.
+fn holders() -> Text {
+  names_in("desks").flat_map(person => names_in("desks/{person}").map(_ => copy person)).join(" ")
+}
+
+// The scene's own `remove_file` misses all but one of a hard-linked file's names.
+fn unlink(path: Str) {
+  main_host().run_function(() => io.Folder.open_to_edit(".").remove(path))
+}
+
+fn today() -> Date { main_host().run_function(() => calendar.today()) }
+
+test "each desk gets one read-only link to the scan, and the letter gets a receipt" with scenarios {
+  with_office(() => {
+    id = post_bill("sales export ann")
+    expect succeed("deliver") == "{id} delivered to 2 desks\n"
+    expect succeed("deliver") == "" and holders() == "ann bob"
+    expect read_file("office/desks/ann/{id}-bill.pdf") == bill
+
+    found =
+      main_host().run_function(() => file_details.metadata("office/desks/bob/{id}-bill.pdf", false))
+    expect found?.links == 2 and found?.mode == 0o444
+    expect names_in("delivered/{id}") == ["letter.json", "receipt.txt"]
+    expect read_file("office/delivered/{id}/receipt.txt") == """
+      Receipt for {id}-bill.pdf
+
+      Addressed to sales, export, ann
+      Routed on {today()} by rules {current_version()}
+        to ann: ann
+        to bob: export > bob
+      Outcome: delivered to 2 desks
+
+      """
+  })
+}
+
+test "a letter to a forwarding loop returns to the mailroom, with the reason" with scenarios {
+  with_office(() => {
+    id = post_bill("carl")
+    loop_line = "dead end: carl: loop with no real recipient, among carl, dora\n"
+    expect succeed("deliver")
+      == "{id} delivered to 0 desks, and returned to the mailroom\n{id} {loop_line}"
+    expect read_file("office/returned/{id}/{id}-bill.pdf") == bill and holders() == ""
+    expect read_file("office/returned/{id}/receipt.txt")?.contains(loop_line) == true
+  })
+}
+
+test "a letter with one dead end reaches the others, and returns too" with scenarios {
+  with_office(() => {
+    id = post_bill("export {each("carl", "treasurer", "nobody")}")
+    _ = succeed("deliver")
+    expect holders() == "ann bob" and read_file("office/returned/{id}/{id}-bill.pdf") == bill
+  })
+}
+
+test "posting a finished letter again delivers nothing" with scenarios {
+  with_office(() => {
+    addresses = each("ann", "ann carl")
+    id = post_bill(addresses)
+    _ = succeed("deliver")
+    unlink("office/desks/ann/{id}-bill.pdf")
+    expect mailroom("post bill.pdf {addresses}").stdout == "{id}\n"
+    expect succeed("deliver") == "" and holders() == ""
+  })
+}
+
+test "a held-up letter keeps its rules and its day, and serves nobody twice" with scenarios {
+  with_office(() => {
+    install("{company}\nforward bob {today().plus_days(1) else panic("a date")}..: ann")
+    (version, day) = (current_version(), today())
+    id = post_bill("sales")
+    in_the_way = "office/desks/bob/{id}-bill.pdf"
+    write_file(in_the_way, "Bob's own file")
+
+    expect mailroom("deliver")
+      == refusal("{id} stays in the spool: \"{in_the_way}\": it already exists")
+    expect read_file(in_the_way) == "Bob's own file" and holders() == "ann bob"
+
+    unlink(in_the_way)
+    unlink("office/desks/ann/{id}-bill.pdf")
+    install("person ann carl\ngroup sales: ann carl")
+    move_clock(48h)
+    expect succeed("deliver") == "{id} delivered to 2 desks\n" and holders() == "bob"
+    expect read_file("office/delivered/{id}/receipt.txt")?.contains("on {day} by rules {version}")
+      == true
+  })
+}
+
+test "a desk that's a link isn't followed, and doesn't hold up other desks" with scenarios {
+  with_office(() => {
+    main_host().run_function(() => file_details.make_symlink("../rules", "office/desks/ann"))
+    id = post_bill("sales")
+    before = names_in("rules")
+    expect mailroom("deliver").exit_code == 1
+    expect names_in("rules") == before
+      and names_in("spool") == [id]
+      and names_in("desks/bob").size == 1
+  })
+}
+
+test "a damaged letter stays in the spool, and doesn't hold up other letters" with scenarios {
+  with_office(() => {
+    ids = [post_bill("ann"), post_bill("ann ann export"), post_bill("sales")].sorted()
+    write_file("office/spool/{ids[0]}/letter.json", "\{")
+    result = mailroom("deliver")
+    expect result.exit_code == 1 and result.stderr.contains(ids[0])
+    expect names_in("spool") == ids[..1] and names_in("delivered") == ids[1..]
   })
 }

@@ -25,6 +25,7 @@ pub fn Office.create(path: Path) -> Office {
   top = io.Folder.open_or_create(path)
   top.make_folders("rules", private_mode)
   top.make_folders("drafts", private_mode)
+  top.make_folders("desks")
   for tray in Tray.all { top.make_folders(tray.name, private_mode) }
   Office { top }
 }
@@ -47,4 +48,24 @@ pub fn Office.find(self, id: Str) -> Tray? {
   }
 
   none
+}
+
+// A letter that's locked for this process. The kernel lets go of it when the process ends, however
+// that happens, so a claim is never stale and never has to be timed out.
+pub type Claim { pub readonly folder: io.Folder, lock: io.Lock }
+
+// Returns none if the letter isn't in that tray, or if someone else holds it for all of `wait`.
+pub fn Office.claim_letter(self, tray: Tray, id: Str, wait: Duration) -> Claim? {
+  path = tray.path_of(id)
+  folder = @top.subfolder(path) catch io.Error { reason: :missing, .. } { return none }
+  lock = folder.lock(wait) catch io.Error { reason: :busy, .. } { return none }
+
+  // The last holder may have moved the letter after we opened it.
+  in_tray = try @top.stat(path)
+  if not in_tray.is_same_file(try folder.stat()) { return none }
+  Claim { folder, lock }
+}
+
+pub fn Office.move_letter(self, id: Str, from: Tray, to: Tray) {
+  @top.rename_new(from.path_of(id), to.path_of(id))
 }

@@ -1,0 +1,60 @@
+// A letter's copies, from when they're made until they're on their desks.
+//
+// Each copy is first made as a hard link inside the letter's own folder, and is then renamed onto
+// its desk. That one step both delivers the copy and uses it up. So the links that are left say
+// exactly who is still waiting, whenever a deliverer died and whatever the recipients have done
+// with their mail since. Linking straight onto a desk, and noting that afterward, couldn't tell a
+// deleted copy from one that was never made.
+import file_changes
+import file_details
+import io
+import ./office { Office, private_mode }
+import ./rules { Name }
+
+const waiting = "copies"
+
+// Makes a copy for each person, in place of any from a run that died before it saved its plan.
+pub fn prepare(letter: io.Folder, file_name: Str, people: [Name]) {
+  letter.remove_tree(waiting, durable: false)
+  letter.make_folders(waiting, private_mode)
+  for person in people {
+    file_details.make_hard_link_in(letter, file_name, "{waiting}/{person}")
+  }
+
+  letter.sync(waiting)
+}
+
+// Moves the copies that are still waiting onto their desks. One desk that refuses its copy doesn't
+// hold up the others: this returns those failures, and their copies go on waiting.
+pub fn hand_over(
+  office: Office,
+  letter: io.Folder,
+  file_name: Str,
+  people: [Name],
+) -> List<io.Error> {
+  var failures = List<io.Error>()
+  for person in people {
+    move_to_desk(office, letter, file_name, person) catch e { failures.push(e) }
+  }
+
+  // This includes the desks that an earlier run served, since it may have died before its sync.
+  file_changes.sync_reachable(office.top, people.map(person => desk_of(person)) + ["desks"])
+  if failures.is_empty() { letter.remove(waiting) } else { letter.sync(waiting) }
+  failures
+}
+
+fn desk_of(person: Name) -> Text { "desks/{person}" }
+
+fn move_to_desk(office: Office, letter: io.Folder, file_name: Str, person: Name) {
+  from = "{waiting}/{person}"
+  prepared = letter.stat(from) else return
+  to = "{desk_of(person)}/{file_name}"
+
+  office.top.make_folders(desk_of(person), private_mode, durable: false)
+  letter.rename_new(from, to, durable: false, into: office.top) catch e {
+    // On a disk with no journal, a power cut can leave a renamed file with both of its names.
+    if not (e.reason is :exists and office.top.stat(to)?.is_same_file(prepared) == true) { fail e }
+    office.top.sync(desk_of(person))
+    letter.remove(from)
+  }
+}

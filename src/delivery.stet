@@ -1,0 +1,56 @@
+// Takes a letter from the spool to its desks. A deliverer may be killed at any point, and any other
+// then carries on from what's in the letter's folder.
+import io
+import ./calendar
+import ./copies
+import ./editions { Edition }
+import ./letters { Letter, Plan }
+import ./office { Office, Tray }
+import ./receipts
+import ./routing
+
+pub type Outcome =
+  | not_ours                 // Another deliverer has the letter, or has finished it.
+  | held_up(List<io.Error>)  // These desks refused their copies, so it stays in the spool.
+  | finished(Plan)
+
+// `edition` saves reading the same rules again for each letter.
+pub type Deliverer { office: Office, edition: Edition? = none }
+
+pub fn Deliverer.new(take office: Office) -> Deliverer { Deliverer { office } }
+
+pub fn Deliverer.waiting_letters(self) -> List<Text> { @office.top.list_names(Tray.spool.name) }
+
+pub fn Deliverer.deliver(edit self, id: Str) -> Outcome {
+  held = @office.claim_letter(Tray.spool, id, 0s) else return :not_ours
+  var letter = Letter.load(held.folder)
+  plan = letter.plan else @settle_plan(held.folder, edit letter)
+
+  // Whoever posted the letter or saved its plan may have died before syncing. If a power cut undid
+  // either once copies had gone out, the letter could be delivered again.
+  @office.top.sync(Tray.spool.name)
+  held.folder.sync()
+
+  failures = copies.hand_over(@office, held.folder, letter.file_name, plan.recipients())
+  if not failures.is_empty() { return :held_up(failures) }
+
+  held.folder.save("receipt.txt", receipts.text(letter, plan))
+  if plan.tray() is :delivered { held.folder.remove(letter.file_name) }
+  @office.move_letter(id, Tray.spool, plan.tray())
+  :finished(plan)
+}
+
+// Routes the letter by today's rules. Saving the plan is the point of no return: before it nobody
+// has a copy, and after it the rules are never read again and no copy is ever made again.
+fn Deliverer.settle_plan(edit self, folder: io.Folder, edit letter: Letter) -> Plan {
+  version = editions.current_version(@office)
+  if @edition?.version != version { @edition = editions.load(@office, version) }
+  edition = @edition else panic("it was just loaded")
+
+  day = calendar.today()
+  plan = Plan { version, day, routing: routing.route(edition.rules, letter.addresses, day) }
+  copies.prepare(folder, letter.file_name, plan.recipients())
+  letter.plan = plan
+  letter.save(folder)
+  plan
+}
