@@ -18,7 +18,7 @@ pub fn prepare(letter: io.Folder, file_name: Str, people: [Name]) {
   letter.remove_tree(waiting, durable: false)
   letter.make_folders(waiting, private_mode)
   for person in people {
-    file_details.make_hard_link_in(letter, file_name, "{waiting}/{person}")
+    file_details.make_hard_link_in(letter, file_name, copy_for(person))
   }
 
   letter.sync(waiting)
@@ -32,29 +32,43 @@ pub fn hand_over(
   file_name: Str,
   people: [Name],
 ) -> List<io.Error> {
-  var failures = List<io.Error>()
+  var failures = List<io.Error>(), ready = List<Name>()
   for person in people {
+    if not letter.exists(copy_for(person)) { continue }
+    office.top.make_folders(desk_of(person), private_mode, durable: false) catch e {
+      failures.push(e)
+      continue
+    }
+
+    ready.push(person)
+  }
+
+  // A power cut that took a new desk away would take the copy in it too.
+  office.top.sync("desks")
+  for person in ready {
     move_to_desk(office, letter, file_name, person) catch e { failures.push(e) }
   }
 
   // This includes the desks that an earlier run served, since it may have died before its sync.
-  file_changes.sync_reachable(office.top, people.map(person => desk_of(person)) + ["desks"])
-  if failures.is_empty() { letter.remove(waiting) } else { letter.sync(waiting) }
+  file_changes.sync_reachable(office.top, people.map(person => desk_of(person)))
+  letter.sync(waiting)
+  if failures.is_empty() { letter.remove(waiting) }
   failures
 }
 
+fn copy_for(person: Name) -> Text { "{waiting}/{person}" }
 fn desk_of(person: Name) -> Text { "desks/{person}" }
 
 fn move_to_desk(office: Office, letter: io.Folder, file_name: Str, person: Name) {
-  from = "{waiting}/{person}"
-  prepared = letter.stat(from) else return
-  to = "{desk_of(person)}/{file_name}"
-
-  office.top.make_folders(desk_of(person), private_mode, durable: false)
+  (from, to) = (copy_for(person), "{desk_of(person)}/{file_name}")
   letter.rename_new(from, to, durable: false, into: office.top) catch e {
     // On a disk with no journal, a power cut can leave a renamed file with both of its names.
-    if not (e.reason is :exists and office.top.stat(to)?.is_same_file(prepared) == true) { fail e }
+    if not (e.reason is :exists and is_same_file(letter.stat(from), office.top.stat(to))) { fail e }
     office.top.sync(desk_of(person))
     letter.remove(from)
   }
+}
+
+fn is_same_file(first: io.Stat?, second: io.Stat?) -> Bool {
+  (first, second) is (some(one), some(other)) and one.is_same_file(other)
 }

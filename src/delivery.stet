@@ -19,7 +19,11 @@ pub type Deliverer { office: Office, edition: Edition? = none }
 
 pub fn Deliverer.new(take office: Office) -> Deliverer { Deliverer { office } }
 
-pub fn Deliverer.waiting_letters(self) -> List<Text> { @office.top.list_names(Tray.spool.name) }
+pub fn Deliverer.waiting_letters(self) -> List<Text> {
+  // A deliverer may have died after it took a letter out, and before that move was durable.
+  for tray in Tray.all.reversed() { @office.top.sync(tray.name) }
+  @office.top.list_names(Tray.spool.name)
+}
 
 pub fn Deliverer.deliver(edit self, id: Str) -> Outcome {
   held = @office.claim_letter(Tray.spool, id, 0s) else return :not_ours

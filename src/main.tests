@@ -1,51 +1,12 @@
 // These tests run the real main on a simulated machine.
 import file_details
-import io
 import server/scenarios {
-  check_concurrent, main_host, move_clock, CommandResult, check_all_or_nothing, read_file,
+  CommandResult, check_all_or_nothing, check_concurrent, main_host, move_clock, read_file,
   run_command, write_file,
 }
-
-const company = """
-  person ann bob carl dora
-  department sales: ann export
-  department export: ann bob
-  role treasurer:
-  forward carl 2000-01-01..: dora
-  forward dora 2000-01-01..: carl
-  forward bob 2100-01-01: ann
-  """
-
-const bill = "Please pay 100."
-
-// Runs a scene in an office that has the company's rules.
-fn with_office(scene: fn()) {
-  scenarios.run(main, autostart: false, files: [("company", company), ("bill.pdf", bill)], () => {
-    _ = succeed("rules company")
-    scene()
-  })
-}
-
-fn mailroom(arguments: Str) -> CommandResult { run_command("office {arguments}") }
-
-// Runs a command that has to succeed, and returns what it printed.
-fn succeed(arguments: Str) -> Text {
-  result = mailroom(arguments)
-  expect (result.exit_code, result.stderr) == (0, "")
-  result.stdout
-}
-
-fn refusal(message: Str) -> CommandResult {
-  CommandResult { exit_code: 1, stderr: "mailroom: {message}\n" }
-}
-
-fn install(text: Str) {
-  write_file("new-rules", text)
-  _ = succeed("rules new-rules")
-}
-
-fn current_version() -> Text {
-  (read_file("office/rules/current") else panic("no rules")).trim()
+import ./scene {
+  bill, company, current_version, holders, install, mailroom, names_in, post_bill, refusal, succeed,
+  today, unlink, with_office,
 }
 
 test "route shows the way to each desk, today or on another day" with scenarios {
@@ -94,19 +55,6 @@ test "whatever fails, the old rules or the new ones are in force" with scenarios
   })
 }
 
-// Posts the bill, and returns its id.
-fn post_bill(addresses: Str) -> Text { succeed("post bill.pdf {addresses}").trim() }
-
-// The names in one of the office's folders, which counts as empty if it's missing.
-fn names_in(folder: Str) -> List<Text> {
-  main_host().run_function(() => {
-    io.Folder.open_to_read("office").list_names(folder) catch e {
-      expect e.reason is :missing
-      []
-    }
-  })
-}
-
 test "a posted letter is in the spool, whatever happens to the scanner's file" with scenarios {
   with_office(() => {
     id = post_bill("sales")
@@ -147,18 +95,6 @@ test "two scanners can post at once, even the same letter" with scenarios {
     check_concurrent("office post bill.pdf ann", "office post bill.pdf {each("ann", "bob")}")
   })
 }
-
-// Everyone with mail on their desk, once for each file there.
-fn holders() -> Text {
-  names_in("desks").flat_map(person => names_in("desks/{person}").map(_ => copy person)).join(" ")
-}
-
-// The scene's own `remove_file` misses all but one of a hard-linked file's names.
-fn unlink(path: Str) {
-  main_host().run_function(() => io.Folder.open_to_edit(".").remove(path))
-}
-
-fn today() -> Date { main_host().run_function(() => calendar.today()) }
 
 test "each desk gets one read-only link to the scan, and the letter gets a receipt" with scenarios {
   with_office(() => {

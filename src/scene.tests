@@ -1,0 +1,78 @@
+// Helpers for the tests that run the real main on a simulated machine.
+import io
+import time { Date }
+import server/scenarios { CommandResult, main_host, read_file, run_command, write_file }
+import ./calendar
+import ./main as tool
+
+pub const company = """
+  person ann bob carl dora
+  department sales: ann export
+  department export: ann bob
+  role treasurer:
+  forward carl 2000-01-01..: dora
+  forward dora 2000-01-01..: carl
+  forward bob 2100-01-01: ann
+  """
+
+pub const bill = "Please pay 100."
+
+// Runs a scene in an office that has the company's rules.
+pub fn with_office(scene: fn()) {
+  scenarios.run(
+    tool.main,
+    autostart: false,
+    files: [("company", company), ("bill.pdf", bill)],
+    () => {
+      _ = succeed("rules company")
+      scene()
+    },
+  )
+}
+
+pub fn mailroom(arguments: Str) -> CommandResult { run_command("office {arguments}") }
+
+// Runs a command that has to succeed, and returns what it printed.
+pub fn succeed(arguments: Str) -> Text {
+  result = mailroom(arguments)
+  expect (result.exit_code, result.stderr) == (0, "")
+  result.stdout
+}
+
+pub fn refusal(message: Str) -> CommandResult {
+  CommandResult { exit_code: 1, stderr: "mailroom: {message}\n" }
+}
+
+pub fn install(text: Str) {
+  write_file("new-rules", text)
+  _ = succeed("rules new-rules")
+}
+
+pub fn current_version() -> Text {
+  (read_file("office/rules/current") else panic("no rules")).trim()
+}
+
+// Posts the bill, and returns its id.
+pub fn post_bill(addresses: Str) -> Text { succeed("post bill.pdf {addresses}").trim() }
+
+// The names in one of the office's folders, which counts as empty if it's missing.
+pub fn names_in(folder: Str) -> List<Text> {
+  main_host().run_function(() => {
+    io.Folder.open_to_read("office").list_names(folder) catch e {
+      expect e.reason is :missing
+      []
+    }
+  })
+}
+
+// Everyone with mail on their desk, once for each file there.
+pub fn holders() -> Text {
+  names_in("desks").flat_map(person => names_in("desks/{person}").map(_ => copy person)).join(" ")
+}
+
+// The scene's own `remove_file` misses all but one of a hard-linked file's names.
+pub fn unlink(path: Str) {
+  main_host().run_function(() => io.Folder.open_to_edit(".").remove(path))
+}
+
+pub fn today() -> Date { main_host().run_function(() => calendar.today()) }
