@@ -7,7 +7,6 @@ import ./editions { Edition }
 import ./letters { Letter, Plan }
 import ./office { Office, Tray }
 import ./receipts
-import ./routing
 
 pub type Outcome =
   | not_ours                 // Another deliverer has the letter, or has finished it.
@@ -51,8 +50,7 @@ fn Deliverer.settle_plan(edit self, folder: io.Folder, edit letter: Letter) -> P
   if @edition?.version != version { @edition = editions.load(@office, version) }
   edition = @edition else panic("it was just loaded")
 
-  day = calendar.today()
-  plan = Plan { version, day, routing: routing.route(edition.rules, letter.addresses, day) }
+  plan = letter.plan_trip(edition, calendar.today())
   copies.prepare(folder, letter.file_name, plan.recipients())
   letter.plan = plan
   letter.save(folder)

@@ -120,3 +120,18 @@ test "deliverers race each other and a change of rules, while anything fails" wi
     expect_one_copy_each(id, :delivered, early + collect_mail())
   })
 }
+
+test "resends race a repeated post and a deliverer, while anything fails" with scenarios {
+  with_office(() => {
+    id = post_bill("ann nobody")
+    _ = succeed("deliver")
+    first_trip = collect_mail()
+
+    commands = ["resend {id} sales", "post bill.pdf ann nobody", "resend {id} sales", "deliver"]
+    _ = simulate(() => tasks.map_index(commands.size, i => mailroom(commands[i])))
+
+    if names_in("returned") == [id] { _ = succeed("resend {id} sales") }
+    _ = succeed("deliver")
+    expect_one_copy_each(id, :delivered, first_trip + collect_mail())
+  })
+}

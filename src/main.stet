@@ -21,6 +21,7 @@ type Command =
   | route(address: Addresses, RouteOptions)   // show where a letter would go
   | post(scan: cli.File, address: Addresses)  // put a letter in the spool, and print its id
   | deliver                                   // deliver the letters in the spool
+  | resend(id: Text, address: List<Text>)     // send a returned letter out again
 
 type Addresses = List<Text> where it.size > 0
 
@@ -42,6 +43,7 @@ fn run(path: Path, command: Command) -> u8 {
     :route(addresses, options) => show_route(Office.open(path), parse_names(addresses), options.on)
     :post(scan, addresses) => post(Office.open(path), scan, parse_names(addresses))
     :deliver => if spool_run.once(Office.open(path)) { 0 } else { 1 }
+    :resend(id, addresses) => resend(Office.open(path), id, parse_names(addresses))
   }
 }
 
@@ -69,5 +71,11 @@ fn post(office: Office, scan: cli.File, addresses: [Name]) -> u8 {
   }
 
   Console.print(posted.id)
+  0
+}
+
+fn resend(office: Office, id: Str, addresses: [Name]) -> u8 {
+  posting.resend(office, id, addresses)
+  Console.print("{id} is back in the spool")
   0
 }

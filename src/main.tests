@@ -193,3 +193,46 @@ test "a damaged letter stays in the spool, and doesn't hold up other letters" wi
     expect names_in("spool") == ids[..1] and names_in("delivered") == ids[1..]
   })
 }
+
+test "a resent letter goes only to those who haven't had it" with scenarios {
+  with_office(() => {
+    first_version = current_version()
+    id = post_bill("ann treasurer")
+    _ = succeed("deliver")
+    unlink("office/desks/ann/{id}-bill.pdf")
+
+    install("person ann bob\nrole treasurer: bob")
+    expect succeed("resend {id}") == "{id} is back in the spool\n"
+    expect succeed("deliver") == "{id} delivered to 1 desk\n" and holders() == "bob"
+    expect read_file("office/delivered/{id}/receipt.txt") == """
+      Receipt for {id}-bill.pdf
+
+      Addressed to ann, treasurer
+      Routed on {today()} by rules {first_version}
+        to ann: ann
+        dead end: treasurer: has no members
+      Outcome: delivered to 1 desk, and returned to the mailroom
+
+      Addressed to ann, treasurer
+      Routed on {today()} by rules {current_version()}
+        to bob: treasurer > bob
+        already had it: ann
+      Outcome: delivered to 1 desk
+
+      """
+  })
+}
+
+test "a letter can be readdressed each time it returns, and only then" with scenarios {
+  with_office(() => {
+    id = post_bill("ann nobody")
+    expect mailroom("resend {id}") == refusal("there's no letter {id} in returned/")
+    for addresses in ["bob carl", "sales"] {
+      _ = succeed("deliver")
+      _ = succeed("resend {id} {addresses}")
+    }
+
+    expect succeed("deliver") == "{id} delivered to 0 desks\n" and holders() == "ann bob"
+    expect mailroom("resend {id}") == refusal("there's no letter {id} in returned/")
+  })
+}

@@ -55,6 +55,24 @@ pub fn post(office: Office, scan_path: Path, scan_name: Str, addresses: [Name]) 
   Posted { id, found_in: none }
 }
 
+pub data NotReturned { id: Text }
+
+pub NotReturned is Shown {
+  fn text(self) -> LogLine { "there's no letter {@id} in returned/" }
+}
+
+// Sends a returned letter out again. Posting its scan anew would give a second copy to everyone
+// whom it did reach.
+pub fn resend(office: Office, id: Str, addresses: [Name]) {
+  held = office.claim_letter(Tray.returned, id, forever) else fail NotReturned { id }
+  var letter = Letter.load(held.folder)
+  letter.readdress(addresses)
+  letter.save(held.folder)
+
+  _intake = office.lock_intake()
+  office.move_letter(id, Tray.returned, Tray.spool)
+}
+
 // The scan is copied and not linked, since a scanner may write its next page over the same file.
 fn copy_scan(scan: io.File, draft: io.Folder, edit hash: sha256.Sha256) {
   copied = draft.create_new(unnamed_scan, none)

@@ -2,11 +2,16 @@
 import ./letters { Letter, Plan }
 
 pub fn text(letter: Letter, plan: Plan) -> Text {
-  var out = "Receipt for {letter.file_name}\n\n"
-  out.add("Addressed to {letter.addresses.join(", ")}\n")
+  trips = (letter.earlier + [plan]).map(trip => describe_trip(trip))
+  "Receipt for {letter.file_name}\n\n{trips.join("\n")}"
+}
+
+fn describe_trip(plan: Plan) -> Text {
+  var out = "Addressed to {plan.addresses.join(", ")}\n"
   out.add("Routed on {plan.day} by rules {plan.version}\n")
-  for desk in plan.routing.desks { out.add("  to {desk.end}: {desk.describe()}\n") }
-  for dead_end in plan.routing.dead_ends { out.add("  dead end: {dead_end.describe()}\n") }
+  for desk in plan.desks { out.add("  to {desk.end}: {desk.describe()}\n") }
+  for person in plan.passed_over { out.add("  already had it: {person}\n") }
+  for dead_end in plan.dead_ends { out.add("  dead end: {dead_end.describe()}\n") }
   out + "Outcome: {summary(plan)}\n"
 }
 

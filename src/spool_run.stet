@@ -24,9 +24,7 @@ fn attempt(edit deliverer: Deliverer, id: Str) -> List<LogLine> {
     :held_up(failures) => failures.map(failure => failure.text())
     :finished(plan) => {
       Console.print("{id} {receipts.summary(plan)}")
-      for dead_end in plan.routing.dead_ends {
-        Console.print("{id} dead end: {dead_end.describe()}")
-      }
+      for dead_end in plan.dead_ends { Console.print("{id} dead end: {dead_end.describe()}") }
 
       []
     }
