@@ -20,13 +20,17 @@ type Command =
   | rules(file: cli.File)                     // check a rules file, and put it in force
   | route(address: Addresses, RouteOptions)   // show where a letter would go
   | post(scan: cli.File, address: Addresses)  // put a letter in the spool, and print its id
-  | deliver                                   // deliver the letters in the spool
+  | deliver(DeliverOptions)                   // deliver the letters in the spool
   | resend(id: Text, address: List<Text>)     // send a returned letter out again
 
 type Addresses = List<Text> where it.size > 0
 
 data RouteOptions {
   on: Date?,  // the day to route it on, if not today
+}
+
+data DeliverOptions {
+  watch: Bool,  // keep running, and deliver letters as they arrive
 }
 
 Options is cli.Cli { office as "OFFICE", command as "COMMAND" }
@@ -42,7 +46,7 @@ fn run(path: Path, command: Command) -> u8 {
     :rules(file) => install_rules(path, file.path())
     :route(addresses, options) => show_route(Office.open(path), parse_names(addresses), options.on)
     :post(scan, addresses) => post(Office.open(path), scan, parse_names(addresses))
-    :deliver => if spool_run.once(Office.open(path)) { 0 } else { 1 }
+    :deliver(options) => deliver(path, options)
     :resend(id, addresses) => resend(Office.open(path), id, parse_names(addresses))
   }
 }
@@ -71,6 +75,15 @@ fn post(office: Office, scan: cli.File, addresses: [Name]) -> u8 {
   }
 
   Console.print(posted.id)
+  0
+}
+
+fn deliver(path: Path, options: DeliverOptions) -> u8 {
+  if not options.watch {
+    return if spool_run.once(path) { 0 } else { 1 }
+  }
+
+  spool_run.watch(path)
   0
 }
 

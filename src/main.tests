@@ -2,7 +2,7 @@
 import file_details
 import server/scenarios {
   CommandResult, check_all_or_nothing, check_concurrent, main_host, move_clock, read_file,
-  run_command, write_file,
+  run_command, start_command, wait, write_file,
 }
 import ./scene {
   bill, company, current_version, holders, install, mailroom, names_in, post_bill, refusal, succeed,
@@ -234,5 +234,35 @@ test "a letter can be readdressed each time it returns, and only then" with scen
 
     expect succeed("deliver") == "{id} delivered to 0 desks\n" and holders() == "ann bob"
     expect mailroom("resend {id}") == refusal("there's no letter {id} in returned/")
+  })
+}
+
+test "a watching deliverer takes each letter at once, by the rules of that moment" with scenarios {
+  with_office(() => {
+    _ = post_bill("ann")
+    deliverer = start_command("office deliver --watch")
+    wait(1s)
+    expect holders() == "ann"
+
+    install("person zed\ngroup sales: zed")
+    _ = post_bill("sales")
+    wait(1s)
+    expect holders() == "ann zed"
+    deliverer.signal(:kill)
+  })
+}
+
+test "a watching deliverer reports a blocked desk once, and keeps trying it" with scenarios {
+  with_office(() => {
+    id = post_bill("ann")
+    write_file("office/desks/ann", "not a folder")
+    deliverer = start_command("office deliver --watch")
+    wait(1m)
+    expect deliverer.stderr().lines().size == 1 and names_in("spool") == [id]
+
+    unlink("office/desks/ann")
+    wait(6s)
+    expect holders() == "ann" and deliverer.stdout() == "{id} delivered to 1 desk\n"
+    deliverer.signal(:kill)
   })
 }

@@ -1,19 +1,61 @@
 // Runs a deliverer over the spool, and reports what happens to each letter.
+import io
+import tasks
+import unix { Watcher }
 import ./delivery { Deliverer }
 import ./office { Office }
 import ./receipts
 
-// Tries each letter that's waiting. Returns false if any had to stay in the spool.
-pub fn once(take office: Office) -> Bool {
-  var deliverer = Deliverer.new(office), is_all_well = true
+// No event says that a dead deliverer's letter is free, or that a desk has been mended.
+const retry_interval = 5s
+
+// Tries each letter that's waiting. Returns false if trouble kept any in the spool.
+pub fn once(path: Path) -> Bool {
+  var deliverer = Deliverer.new(Office.open(path))
+  pass(edit deliverer, Set()).is_empty()
+}
+
+// Delivers letters as they arrive. It needs no orderly stop, since it's safe to kill at any point.
+pub fn watch(path: Path) {
+  var deliverer = Deliverer.new(Office.open(path)), troubles = Set<Text>()
+
+  // The watch begins before the first pass, so that no letter can arrive unseen between the two.
+  spool: Path = "{path}/spool"
+  watcher = match Watch.open() {
+    :ok(opened) => opened
+    :failed(reason) => fail io.error(spool, reason)
+  }
+
+  if Watch.add(watcher, spool) is :failed(reason) { fail io.error(spool, reason) }
+  while not tasks.is_canceled() {
+    troubles = pass(edit deliverer, troubles)
+    tasks.limit_waits(retry_interval, () => wait_for_arrival(watcher, spool))
+  }
+}
+
+fn wait_for_arrival(watcher: Watcher, spool: Path) {
+  loop {
+    match Watch.read(watcher) {
+      :ok(changes) => if changes.any(change => change.kind is :moved_here | :events_lost) { return }
+      :timed_out | :canceled => return
+      :failed(reason) => fail io.error(spool, reason)
+      :malformed => fail io.error(spool, :other)
+    }
+  }
+}
+
+// Tries each letter once, and returns the troubles. It logs those that weren't already `known`.
+fn pass(edit deliverer: Deliverer, known: Set<Text>) -> Set<Text> {
+  var troubles = Set<Text>()
   for id in deliverer.waiting_letters() {
     for trouble in attempt(edit deliverer, id) {
-      Log.line("mailroom: {id} stays in the spool: {trouble}")
-      is_all_well = false
+      line: LogLine = "mailroom: {id} stays in the spool: {trouble}"
+      if not known.has("{line}") { Log.line(line) }
+      troubles.add("{line}")
     }
   }
 
-  is_all_well
+  troubles
 }
 
 // Returns what kept the letter in the spool. Trouble with one letter never stops the others.
