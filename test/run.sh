@@ -1,0 +1,52 @@
+#!/bin/sh
+# Takes letters through the built program, $PROGRAM, on a real disk. It runs in an empty folder.
+set -eu
+
+mailroom() { "$PROGRAM" office "$@"; }
+
+expect_equal() {
+  [ "$1" = "$2" ] || { echo "expected '$2', but got '$1'"; exit 1; }
+}
+
+# Runs a command that has to fail with exit code 1 and this message.
+expect_refusal() {
+  message=$1
+  shift
+  code=0
+  "$@" 2> err || code=$?
+  expect_equal "$code" 1
+  grep -qF -- "$message" err || { echo "expected '$message', but got: $(cat err)"; exit 1; }
+}
+
+# These two zones are 25 hours apart, so they never share a date.
+east=EAST-14 west=WEST+11
+cat > rules.txt <<END
+person ann bob carl
+department sales: ann bob
+forward carl $(TZ=$east date +%F)..: ann
+END
+mailroom rules rules.txt > /dev/null
+expect_equal "$(TZ=$east "$PROGRAM" office route carl)" 'carl (away) > ann'
+expect_equal "$(TZ=$west "$PROGRAM" office route carl)" 'carl'
+
+# The copies are one read-only file, which isn't the scanner's.
+head -c 20000000 /dev/urandom > 'big scan.pdf'
+id=$(mailroom post 'big scan.pdf' sales ann)
+expect_equal "$(mailroom deliver)" "$id delivered to 2 desks"
+cmp 'big scan.pdf' "office/desks/ann/$id-big scan.pdf"
+expect_equal "$(stat -c '%h %a' "office/desks/bob/$id-big scan.pdf")" '2 444'
+
+# A name may be as long as Linux allows, and needn't be UTF-8.
+odd=$(printf '%0240d\377\n.pdf' 0)
+echo odd > "$odd"
+id=$(mailroom post "$odd" bob)
+mailroom deliver > /dev/null
+expect_equal "$(cat office/desks/bob/"$id"-*.pdf)" odd
+
+# Only a whole, ordinary file is a scan.
+exec 3> unfinished.pdf
+expect_refusal 'still open for writing' mailroom post unfinished.pdf ann
+exec 3>&-
+mkfifo pipe
+expect_refusal 'pipe' mailroom post pipe ann
+expect_equal "$(ls office/spool)" ''
