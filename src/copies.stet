@@ -8,7 +8,7 @@
 import file_changes
 import file_details
 import io
-import ./office { Office, private_mode }
+import ./office { Office, private_mode, scan_mode }
 import ./rules { Name }
 
 const waiting = "copies"
@@ -17,8 +17,17 @@ const waiting = "copies"
 pub fn prepare(letter: io.Folder, file_name: Str, people: [Name]) {
   letter.remove_tree(waiting, durable: false)
   letter.make_folders(waiting, private_mode)
+
+  var original: Text = file_name
   for person in people {
-    file_details.make_hard_link_in(letter, file_name, copy_for(person))
+    link = copy_for(person)
+    file_details.make_hard_link_in(letter, original, link) catch io.Error { reason: :invalid, .. } {
+      // The file has all the links that the disk allows, which is 65,000 on ext4.
+      letter.copy_file(original, link)
+      file_details.set_metadata(letter, link, mode: scan_mode)
+      letter.sync(link)
+      original = link
+    }
   }
 
   letter.sync(waiting)

@@ -4,6 +4,9 @@ import io
 // Other users can't read anyone's mail until they're given their own desk.
 pub const private_mode = 0o770
 
+// All the copies are one file, so no recipient may write to it. Their folders decide who can read.
+pub const scan_mode = 0o444
+
 // A letter is a folder in one of these. It moves by a rename, so it's never in two, or in none.
 pub type Tray = spool | returned | delivered
 

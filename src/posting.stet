@@ -4,15 +4,12 @@ import file_details
 import io
 import sha256
 import ./letters { Letter }
-import ./office { Office, Tray, private_mode }
+import ./office { Office, Tray, private_mode, scan_mode }
 import ./rules { Name }
 
 // There's one draft, which belongs to whoever has the intake locked.
 const draft_path = "drafts/letter"
 const unnamed_scan = "scan"
-
-// All the copies are one file, so no recipient may write to it. Their folders decide who can read.
-const scan_mode = 0o444
 
 // With the id before it, this much of a scan's name fits in the 255 bytes that Linux allows.
 const max_kept_name_bytes = 230
