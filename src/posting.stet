@@ -3,6 +3,7 @@ import codec
 import file_details
 import io
 import sha256
+import tasks
 import ./letters { Letter }
 import ./office { Office, Tray, private_mode, scan_mode }
 import ./rules { Name }
@@ -27,7 +28,7 @@ pub StillBeingWritten is Shown {
 // through can repeat it, and nobody gets the letter twice.
 pub fn post(office: Office, scan_path: Path, scan_name: Str, addresses: [Name]) -> Posted {
   scan = file_details.open_regular_file(scan_path)
-  if io.is_open_for_writing(scan_path) == true { fail StillBeingWritten { name: scan.name } }
+  if not wait_until_closed(scan_path) { fail StillBeingWritten { name: scan.name } }
 
   _intake = office.lock_intake()
   office.top.remove_tree(draft_path)
@@ -68,6 +69,17 @@ pub fn resend(office: Office, id: Str, addresses: [Name]) {
 
   _intake = office.lock_intake()
   office.move_letter(id, Tray.returned, Tray.spool)
+}
+
+// A scan that's just been closed can stay open a little longer, in a child that the scanner's
+// software forked meanwhile. This gives that two seconds.
+fn wait_until_closed(scan_path: Path) -> Bool {
+  for _ in 0..100 {
+    if io.is_open_for_writing(scan_path) != true { return true }
+    if tasks.sleep(20ms) is not :woke { break }
+  }
+
+  false
 }
 
 // The scan is copied and not linked, since a scanner may write its next page over the same file.

@@ -50,3 +50,10 @@ exec 3>&-
 mkfifo pipe
 expect_refusal 'pipe' mailroom post pipe ann
 expect_equal "$(ls office/spool)" ''
+
+# A child of the scanner may hold the file open for a moment after the scanner has closed it.
+exec 3> just-closed.pdf
+sleep 0.2 &
+exec 3>&-
+mailroom post just-closed.pdf ann > /dev/null
+wait
