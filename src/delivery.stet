@@ -25,6 +25,23 @@ pub fn Deliverer.waiting_letters(self) -> List<Text> {
 }
 
 pub fn Deliverer.deliver(edit self, id: Str) -> Outcome {
+  // The rules are read, and copies are made, only for a letter that was found with no plan.
+  claim before editions.current_version(_) {
+    last Letter.load returned found and found.plan is none
+  }
+
+  claim before copies.prepare(_, _, _) { last Letter.load returned found and found.plan is none }
+
+  // No copy goes out until a plan is saved.
+  claim before copies.hand_over(_, _, _, _) {
+    (last Letter.load returned found and found.plan is not none) or Letter.save returned _
+  }
+
+  // A letter doesn't leave the spool while a desk has refused its copy.
+  claim before Office.move_letter(_, _, _, _) {
+    last copies.hand_over returned refused and refused.is_empty()
+  }
+
   held = @office.claim_letter(Tray.spool, id, 0s) else return :not_ours
   var letter = Letter.load(held.folder)
   plan = letter.plan else @settle_plan(held.folder, edit letter)

@@ -24,7 +24,12 @@ pub fn Plan.recipients(self) -> List<Name> { @desks.map(desk => desk.end) }
 
 // Where the letter itself ends up.
 pub fn Plan.tray(self) -> Tray {
-  if @dead_ends.is_empty() { :delivered } else { :returned }
+  // The mailroom keeps the scan unless somebody has a copy, even if no dead end was noticed.
+  claim if result is :delivered { @desks.size + @passed_over.size > 0 }
+  claim if @dead_ends.size > 0 { result is :returned }
+
+  has_reached_nobody = @desks.is_empty() and @passed_over.is_empty()
+  if has_reached_nobody or not @dead_ends.is_empty() { :returned } else { :delivered }
 }
 
 // `file_name` is the scan's name, both in the letter's folder and on each desk. `addresses` and
@@ -38,7 +43,32 @@ pub data Letter {
 
 pub Letter is Json { is_saved = true }
 
+spec fn Letter.has_reached(self, person: Name) -> Bool {
+  any trip in @earlier {
+    any desk in trip.desks { desk.end == person }
+  }
+}
+
 pub fn Letter.plan_trip(self, edition: Edition, day: Date) -> Plan {
+  // Nobody is listed twice, on this trip or across trips.
+  claim routing.is_one_each(result.desks)
+  claim every desk in result.desks { not @has_reached(desk.end) }
+
+  // Apart from those who've had it, the letter goes to exactly the desks that the rules lead to.
+  claim every desk in result.desks {
+    edition.rules.step(desk.end, day) is :desk
+      and routing.is_true_route(edition.rules, @addresses, day, desk)
+  }
+
+  claim every way: Route {
+    if routing.is_true_route(edition.rules, @addresses, day, way)
+        and edition.rules.step(way.end, day) is :desk {
+      @has_reached(way.end) or any desk in result.desks { desk.end == way.end }
+    }
+  }
+
+  claim every person in result.passed_over { @has_reached(person) }
+
   found = routing.route(edition.rules, @addresses, day)
   served = Set.of(@earlier.flat_map(trip => trip.recipients()))
   Plan {
@@ -53,6 +83,10 @@ pub fn Letter.plan_trip(self, edition: Edition, day: Date) -> Plan {
 
 // Readies a returned letter for another trip. With no addresses, it keeps the ones that it had.
 pub fn Letter.readdress(edit self, addresses: [Name]) {
+  // It forgets nobody who has had it.
+  claim @earlier
+    == if old @plan is some(finished) { old @earlier + [finished] } else { old @earlier }
+
   if @plan.take() is some(finished) { @earlier.push(finished) }
   if not addresses.is_empty() { @addresses = addresses }
 }

@@ -16,19 +16,92 @@ pub data Routing { desks: List<Route>, dead_ends: List<DeadEnd> }
 // `from` is the position of the visit that led here, and is none for an address.
 data Visit { name: Name, step: Step, from: Size? }
 
+// Whether the rules pass a letter along this route on that day, starting from one of its addresses.
+pub spec fn is_true_route(rules: Rules, addresses: [Name], day: Date, way: Route) -> Bool {
+  addresses.has(name_at(way, 0)) and every at, hop in way.via {
+    rules.step(hop.name, day).next().has(name_at(way, at + 1))
+      and hop.is_forward == (rules.step(hop.name, day) is :forward(_))
+  }
+}
+
+spec fn name_at(way: Route, at: Int) -> Name {
+  if 0 <= at < way.via.size { way.via[at].name } else { way.end }
+}
+
+pub spec fn is_one_each(desks: [Route]) -> Bool {
+  every i in 0..desks.size {
+    every j in 0..i { desks[i].end != desks[j].end }
+  }
+}
+
 pub fn route(rules: Rules, addresses: [Name], day: Date) -> Routing {
+  // Nobody is listed twice.
+  claim is_one_each(result.desks)
+
+  // Everyone who is listed is at their desk that day, and the route to them is true.
+  claim every desk in result.desks {
+    rules.step(desk.end, day) is :desk and is_true_route(rules, addresses, day, desk)
+  }
+
+  // Nobody is left out, if any route leads to their desk.
+  claim every way: Route {
+    if is_true_route(rules, addresses, day, way) and rules.step(way.end, day) is :desk {
+      any desk in result.desks { desk.end == way.end }
+    }
+  }
+
   visits = explore(rules, addresses, day)
+  prove every way: Route {
+    if is_true_route(rules, addresses, day, way) { has_visited(visits, way.end) }
+  } by {
+    route_is_visited(rules, addresses, day, visits, way, way.via.size)
+  }
+
   Routing { desks: find_desks(visits), dead_ends: find_stops(visits) + find_loops(visits) }
+}
+
+spec fn has_visited(visits: [Visit], name: Name) -> Bool {
+  any visit in visits { visit.name == name }
+}
+
+spec fn has_no_repeats(visits: [Visit]) -> Bool {
+  every i in 0..visits.size {
+    every j in 0..i { visits[i].name != visits[j].name }
+  }
+}
+
+// Each visit is to an address, or to a name that an earlier visit passes the letter on to.
+spec fn is_trail(rules: Rules, addresses: [Name], day: Date, visits: [Visit]) -> Bool {
+  every at, visit in visits {
+    visit.step == rules.step(visit.name, day) and match visit.from {
+      none => addresses.has(visit.name)
+      some(from) => from < at and visits[from].step.next().has(visit.name)
+    }
+  }
 }
 
 // Visits each name that the addresses lead to, once. The nearest come first, so that every route is
 // a shortest one.
 fn explore(rules: Rules, addresses: [Name], day: Date) -> List<Visit> {
+  claim is_trail(rules, addresses, day, result)
+  claim has_no_repeats(result)
+
+  claim every name in addresses { has_visited(result, name) }
+  claim every visit in result {
+    every name in visit.step.next() { has_visited(result, name) }
+  }
+
   var search = Search {}
   search.visit(rules, addresses, day, none)
 
   var done: Size = 0
   while done < search.visits.size {
+    invariant done <= search.visits.size and is_trail(rules, addresses, day, search.visits)
+    invariant every name in addresses { search.seen.has(name) }
+    invariant every at in 0..done {
+      every name in search.visits[at].step.next() { search.seen.has(name) }
+    }
+
     next = copy search.visits[done].step.next()
     search.visit(rules, next, day, done)
     done += 1
@@ -38,8 +111,22 @@ fn explore(rules: Rules, addresses: [Name], day: Date) -> List<Visit> {
 }
 
 type Search { visits: List<Visit> = [], seen: Set<Name> = Set() }
+  claim every name: Name { @seen.has(name) == has_visited(@visits, name) }
+  claim has_no_repeats(@visits)
 
 fn Search.visit(edit self, rules: Rules, names: [Name], day: Date, from: Size?) {
+  claim @visits.size >= old @visits.size
+  claim every at in 0..old @visits.size { @visits[at] == (old @visits)[at] }
+  claim every at in old @visits.size..@visits.size {
+    names.has(@visits[at].name)
+      and @visits[at].from == from
+      and @visits[at].step == rules.step(@visits[at].name, day)
+  }
+
+  claim every name: Name {
+    @seen.has(name) == ((old @seen).has(name) or names.has(name))
+  }
+
   for name in names {
     if @seen.has(name) { continue }
     @seen.add(name)
@@ -47,20 +134,99 @@ fn Search.visit(edit self, rules: Rules, names: [Name], day: Date, from: Size?) 
   }
 }
 
-fn route_to(visits: [Visit], at: Size) -> Route {
-  var via = List<Hop>(), from = visits[at].from
-  while from is some(earlier) {
-    via.push(Hop { name: visits[earlier].name, is_forward: visits[earlier].step is :forward(_) })
-    from = visits[earlier].from
+proof fn route_is_visited(
+  rules: Rules,
+  addresses: [Name],
+  day: Date,
+  visits: [Visit],
+  way: Route,
+  at: Int,
+) {
+  require is_trail(rules, addresses, day, visits), 0 <= at <= way.via.size
+  require every name in addresses { has_visited(visits, name) }
+  require every visit in visits {
+    every name in visit.step.next() { has_visited(visits, name) }
   }
 
-  via.reverse()
+  claim if is_true_route(rules, addresses, day, way) { has_visited(visits, name_at(way, at)) }
+
+  if at > 0 { route_is_visited(rules, addresses, day, visits, way, at - 1) }
+}
+
+// The positions of the visits that led to this one, from an address on.
+fn path_to(visits: [Visit], at: Size) -> List<Size> {
+  claim result.last() == at and every step in result { step < visits.size }
+  claim visits[result[0]].from is none
+  claim every i in 1..result.size { visits[result[i]].from == result[i - 1] }
+
+  var path: List<Size> = [at], here = at
+  while visits[here].from is some(earlier) {
+    invariant path.size > 0 and path[0] == at and path[path.size - 1] == here
+    invariant every i in 1..path.size {
+      path[i - 1] < visits.size and visits[path[i - 1]].from == path[i]
+    }
+
+    path.push(earlier)
+    here = earlier
+  }
+
+  path.reversed()
+}
+
+// Whether the route begins at an address, and each hop is a visit that led to the next name.
+spec fn follows(visits: [Visit], way: Route) -> Bool {
+  (any visit in visits { visit.from is none and visit.name == name_at(way, 0) })
+    and every at, hop in way.via {
+      any visit in visits {
+        visit.name == name_at(way, at + 1)
+          and visit.from is some(from)
+          and from < visits.size
+          and visits[from].name == hop.name
+          and hop.is_forward == (visits[from].step is :forward(_))
+      }
+    }
+}
+
+fn route_to(visits: [Visit], at: Size) -> Route {
+  claim result.end == visits[at].name
+  claim follows(visits, result)
+
+  path = path_to(visits, at)
+  via = path[..path.size - 1].map(earlier => Hop {
+    name: visits[earlier].name,
+    is_forward: visits[earlier].step is :forward(_),
+  })
+
   Route { via, end: visits[at].name }
 }
 
 fn find_desks(visits: [Visit]) -> List<Route> {
+  claim if has_no_repeats(visits) { is_one_each(result) }
+  claim every desk in result {
+    any visit in visits { visit.step is :desk and desk.end == visit.name }
+  }
+
+  claim every desk in result { follows(visits, desk) }
+  claim every visit in visits {
+    if visit.step is :desk {
+      any desk in result { desk.end == visit.name }
+    }
+  }
+
   var desks = List<Route>()
   for at, visit in visits {
+    invariant if has_no_repeats(visits) { is_one_each(desks) }
+    invariant every desk in desks {
+      any i in 0..at { visits[i].step is :desk and desk.end == visits[i].name }
+    }
+
+    invariant every desk in desks { follows(visits, desk) }
+    invariant every i in 0..at {
+      if visits[i].step is :desk {
+        any desk in desks { desk.end == visits[i].name }
+      }
+    }
+
     if visit.step is :desk { desks.push(route_to(visits, at)) }
   }
 

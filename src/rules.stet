@@ -48,6 +48,14 @@ fn Forward.applies_on(self, day: Date) -> Bool {
 }
 
 pub fn Rules.step(self, name: Name, day: Date) -> Step {
+  // Mail stays at a desk only if it's a person's, and none of their forwards covers the day.
+  claim (result is :desk)
+    == (@entries.get(name) is some(entry)
+      and entry.kind is :person
+      and every forward in entry.forwards {
+        day < forward.first_day or (forward.last_day is some(last) and last < day)
+      })
+
   entry = @entries.get(name) else return :unknown
   forwards = entry.forwards.filter(forward => forward.applies_on(day))
   if not forwards.is_empty() {
