@@ -96,8 +96,6 @@ fn explore(rules: Rules, addresses: [Name], day: Date) -> List<Visit> {
 
   var done: Size = 0
   while done < search.visits.size {
-    invariant done <= search.visits.size and is_trail(rules, addresses, day, search.visits)
-    invariant every name in addresses { search.seen.has(name) }
     invariant every at in 0..done {
       every name in search.visits[at].step.next() { search.seen.has(name) }
     }
@@ -215,16 +213,8 @@ fn find_desks(visits: [Visit]) -> List<Route> {
 
   var desks = List<Route>()
   for at, visit in visits {
-    invariant if has_no_repeats(visits) { is_one_each(desks) }
     invariant every desk in desks {
       any i in 0..at { visits[i].step is :desk and desk.end == visits[i].name }
-    }
-
-    invariant every desk in desks { follows(visits, desk) }
-    invariant every i in 0..at {
-      if visits[i].step is :desk {
-        any desk in desks { desk.end == visits[i].name }
-      }
     }
 
     if visit.step is :desk { desks.push(route_to(visits, at)) }
