@@ -34,13 +34,17 @@ pub fn Deliverer.deliver(edit self, id: Str) -> Outcome {
 
   // No copy goes out until a plan is saved.
   claim before copies.hand_over(_, _, _, _) {
-    (last Letter.load returned found and found.plan is not none) or Letter.save returned _
+    (last Letter.load returned found and found.plan is not none)
+      or (last Letter.save(saved, _) returned _ and saved.plan is not none)
   }
 
   // A letter doesn't leave the spool while a desk has refused its copy.
   claim before Office.move_letter(_, _, _, _) {
     last copies.hand_over returned refused and refused.is_empty()
   }
+
+  // It goes to the tray that its plan chooses.
+  claim before Office.move_letter(_, _, _, to) { last Plan.tray returned chosen and chosen == to }
 
   held = @office.claim_letter(Tray.spool, id, 0s) else return :not_ours
   var letter = Letter.load(held.folder)
