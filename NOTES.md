@@ -17,3 +17,22 @@
    mailroom.
 6. Every finished letter has a receipt, which shows a true route to each desk that got it.
 7. A delivery never replaces a file in a mail folder, and never shows part of a letter there.
+
+## Other rules
+- A letter's rules and day are fixed when a deliverer saves its plan, and not when it's posted.
+- The same scan, under the same file name and to the same addresses, is one letter, for as long as
+  its folder is kept in `delivered/` or `returned/`. Any difference makes another letter.
+- `post` refuses a scan that stays open for writing for two seconds, or that changes as it's copied.
+  It also refuses an address that can't be a name. One that's only unknown returns the letter.
+- On a desk, a scan's name keeps its last 230 bytes, and control characters become `_`.
+- Rules that define a name twice, or use one that they don't define, are refused whole. Loops and
+  empty groups are accepted.
+- If several forwards of one name cover a day, they all apply. The absent person keeps no copy.
+- A loop is a dead end only if no desk can be reached from it. An unknown address and a group with
+  no members are dead ends too.
+- The receipt shows one shortest route to each desk, and is written when the letter is finished.
+- A desk that refuses its copy (it's a link, isn't writable or has a file of that name) keeps the
+  letter in the spool, under its saved plan, until it's mended. Other desks get theirs meanwhile.
+- `deliver` passes over a letter that another deliverer holds. With `--watch` it tries such letters,
+  and held-up ones, again within five seconds, and reports each trouble once.
+- Once a scan has as many hard links as the disk allows, further desks share a second copy of it.
