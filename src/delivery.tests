@@ -55,6 +55,7 @@ fn expect_one_copy_each(id: Str, tray: Tray, taken: [Text]) {
 }
 
 test "whatever fails, the next deliverer finishes with one copy each" with scenarios {
+  set_time_limit(120s)
   with_office(() => {
     tray: Tray = each(:delivered, :returned)
     id = post_bill(if tray is :returned { "sales nobody" } else { "sales" })
