@@ -3,7 +3,7 @@
 import sim
 import tasks
 import server/scenarios { main_host, power_loss, read_file, write_file }
-import ./scene { bill, install, mailroom, names_in, post_bill, succeed, with_office }
+import ./scene { bill, install, mailroom, names_in, post_bill, stall, succeed, with_office }
 
 // Under these rules, sales has none of the people that it has under the company's.
 const reorganized = "person ann bob carl dora\ngroup sales: carl dora"
@@ -89,19 +89,13 @@ test "whatever fails, a scanner can post again, and the letter goes out once" wi
 test "a deliverer that stalls at any point is safe from all that happens meanwhile" with scenarios {
   with_office(() => {
     id = post_bill("sales")
-    operation = each(1..=150)
-    (_, early) = sim.pause_at_file_operation(
-      operation,
-      1h,
-      () => succeed("deliver"),
-      _ => {
-        install(reorganized)
-        _ = succeed("deliver")
-        collect_mail()
-      },
-    )
+    (result, early) = stall("deliver", () => {
+      install(reorganized)
+      _ = succeed("deliver")
+      collect_mail()
+    })
 
-    if operation == 150 { expect early is none }  // So no operation was left out.
+    expect (result.exit_code, result.stderr) == (0, "")
     expect_one_copy_each(id, :delivered, (early else []) + collect_mail())
   })
 }

@@ -1,5 +1,6 @@
 // Helpers for the tests that run the real main on a simulated machine.
 import io
+import sim
 import time { Date }
 import server/scenarios { CommandResult, main_host, read_file, run_command, write_file }
 import ./calendar
@@ -16,6 +17,8 @@ pub const company = """
   """
 
 pub const bill = "Please pay 100."
+
+const max_file_operations = 150
 
 // Runs a scene in an office that has the company's rules.
 pub fn with_office(scene: fn()) {
@@ -37,6 +40,18 @@ pub fn succeed(arguments: Str) -> Text {
   result = mailroom(arguments)
   expect (result.exit_code, result.stderr) == (0, "")
   result.stdout
+}
+
+// Runs a command that stalls before one of its file operations, each in turn, while `meanwhile`
+// runs. The second result is none if the command ended first. If `meanwhile` waits for a lock that
+// the command holds, the stall ends after ten seconds.
+pub fn stall<T>(arguments: Str, meanwhile: concurrent fn() -> T) -> (CommandResult, T?) {
+  operation = each(1..=max_file_operations)
+  (result, interlude) =
+    sim.pause_at_file_operation(operation, 10s, () => mailroom(arguments), _ => meanwhile())
+
+  if operation == max_file_operations { expect interlude is none }  // So none was left out.
+  (result, interlude)
 }
 
 pub fn refusal(message: Str) -> CommandResult {
