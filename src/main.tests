@@ -1,8 +1,8 @@
 // These tests run the real main on a simulated machine.
 import file_details
 import server/scenarios {
-  CommandResult, check_all_or_nothing, check_concurrent, main_host, move_clock, read_file,
-  run_command, start_command, wait, write_file,
+  CommandResult, check_all_or_nothing, check_concurrent, main_host, move_clock, power_loss,
+  read_file, run_command, start_command, wait, write_file,
 }
 import ./scene {
   bill, company, current_version, holders, install, mailroom, names_in, post_bill, refusal, succeed,
@@ -169,6 +169,40 @@ test "a held-up letter keeps its rules and its day, and serves nobody twice" wit
     expect succeed("deliver") == "{id} delivered to 2 desks\n" and holders() == "bob"
     expect read_file("office/delivered/{id}/receipt.txt")?.contains("on {day} by rules {version}")
       == true
+  })
+}
+
+test "someone's own file never counts as their copy, however alike they are" with scenarios {
+  with_office(() => {
+    id = post_bill("ann")
+    (own_file, own_text) = ("office/desks/ann/{id}-bill.pdf", each(bill, bill.upper_ascii()))
+    write_file(own_file, own_text)
+
+    expect mailroom("deliver")
+      == refusal("{id} stays in the spool: \"{own_file}\": it already exists")
+    expect read_file(own_file) == own_text and names_in("spool") == [id]
+
+    unlink(own_file)
+    expect succeed("deliver") == "{id} delivered to 1 desk\n" and read_file(own_file) == bill
+  })
+}
+
+test "a copy that a power cut left under both of its names counts once" with scenarios {
+  with_office(() => {
+    id = post_bill("ann")
+    write_file("office/desks/ann", "not a folder")
+    expect mailroom("deliver").exit_code == 1
+    unlink("office/desks/ann")
+
+    main_host().run_function(() => {
+      top = io.Folder.open_to_edit("office")
+      top.make_folders("desks/ann")
+      file_details.make_hard_link_in(top, "spool/{id}/copies/ann", "desks/ann/{id}-bill.pdf")
+    })
+
+    expect succeed("deliver") == "{id} delivered to 1 desk\n"
+    power_loss()
+    expect holders() == "ann" and names_in("delivered/{id}") == ["letter.json", "receipt.txt"]
   })
 }
 

@@ -57,3 +57,15 @@ sleep 0.2 &
 exec 3>&-
 mailroom post just-closed.pdf ann > /dev/null
 wait
+
+# Even with no umask, other users can't get into a folder that holds mail or rules.
+(
+  umask 0
+  "$PROGRAM" open rules rules.txt
+  "$PROGRAM" open post just-closed.pdf ann
+  "$PROGRAM" open post just-closed.pdf bob nobody
+  "$PROGRAM" open deliver
+  "$PROGRAM" open post just-closed.pdf bob
+) > /dev/null
+expect_equal "$(find open -mindepth 1 -type d -perm /o=rwx)" open/desks
+expect_equal "$(stat -c '%a' open/desks/ann open/desks/bob | uniq)" 770
