@@ -1,0 +1,51 @@
+// Posting, while the scanner misbehaves or the machine fails.
+import server/scenarios { power_loss, read_file, wait, write_file }
+import ./scene { bill, mailroom, names_in, post_bill, refusal, stall, succeed, with_office }
+
+test "a scan that changes as it's copied is refused, and is never posted torn" with scenarios {
+  with_office(() => {
+    // It takes several reads to copy this much.
+    first_page = "1".repeat(600_000)
+    next_page = "2".repeat(each(600_000, 700_000))
+    write_file("page.pdf", first_page)
+    (result, _) = stall("post page.pdf ann", () => {
+      wait(1s)  // A change within one tick of the disk's clock shows only in the size.
+      write_file("page.pdf", next_page)
+    })
+
+    if result.exit_code != 0 {
+      expect result == refusal(`"./page.pdf": it has changed since it was read`)
+      expect names_in("spool").is_empty()
+      return
+    }
+
+    id = result.stdout.trim()
+    posted = read_file("office/spool/{id}/{id}-page.pdf")
+    expect posted == first_page or posted == next_page
+  })
+}
+
+test "posts are different letters even if their parts run together alike" with scenarios {
+  with_office(() => {
+    _ = post_bill("ann bob")
+    _ = post_bill("annbob")
+    write_file("bill.pdfann", bill)
+    _ = succeed("post bill.pdfann bob")
+    write_file("bill.pdf", "bob{bill}")
+    _ = post_bill("ann")
+    expect names_in("spool").size == 4
+  })
+}
+
+test "a repeated post that succeeds outlasts a power cut, however the first ended" with scenarios {
+  with_office(() => {
+    _ = simulate(() => mailroom("post bill.pdf ann"))
+    second = mailroom("post bill.pdf ann")
+    expect second.exit_code == 0
+
+    power_loss()
+    id = second.stdout.trim()
+    expect succeed("deliver") == "{id} delivered to 1 desk\n"
+    expect read_file("office/desks/ann/{id}-bill.pdf") == bill
+  })
+}
