@@ -47,14 +47,37 @@ fn Forward.applies_on(self, day: Date) -> Bool {
   @first_day <= day and (@last_day is none or (@last_day is some(last) and day <= last))
 }
 
+// The claims below are worded with these, which share no code with `step`.
+spec fn Forward.covers(self, day: Date) -> Bool {
+  not (day < @first_day or (@last_day is some(last) and last < day))
+}
+
+spec fn Entry.is_away(self, day: Date) -> Bool {
+  any forward in @forwards { forward.covers(day) }
+}
+
+spec fn Entry.passes_to(self, other: Name, day: Date) -> Bool {
+  if @is_away(day) {
+    any forward in @forwards { forward.covers(day) and forward.targets.has(other) }
+  } else {
+    @kind is :group(members) and members.has(other)
+  }
+}
+
 pub fn Rules.step(self, name: Name, day: Date) -> Step {
   // Mail stays at a desk only if it's a person's, and none of their forwards covers the day.
   claim (result is :desk)
-    == (@entries.get(name) is some(entry)
-      and entry.kind is :person
-      and every forward in entry.forwards {
-        day < forward.first_day or (forward.last_day is some(last) and last < day)
-      })
+    == (@entries.get(name) is some(entry) and entry.kind is :person and not entry.is_away(day))
+
+  // It goes on to every target of each forward that covers the day, or if none does, to every
+  // member of the group. It goes to nobody else.
+  claim every other: Name {
+    result.next().has(other) == (@entries.get(name) is some(entry) and entry.passes_to(other, day))
+  }
+
+  // A receipt says "away" and "no such name" just when that's so.
+  claim (result is :forward(_)) == (@entries.get(name) is some(entry) and entry.is_away(day))
+  claim (result is :unknown) == not @entries.has(name)
 
   entry = @entries.get(name) else return :unknown
   forwards = entry.forwards.filter(forward => forward.applies_on(day))
