@@ -8,6 +8,8 @@ import ./letters { Letter, Plan }
 import ./office { Office, Tray }
 import ./receipts
 
+const receipt_name = "receipt.txt"
+
 pub type Outcome =
   | not_ours                 // Another deliverer has the letter, or has finished it.
   | held_up(List<io.Error>)  // These desks refused their copies, so it stays in the spool.
@@ -24,6 +26,13 @@ pub fn Deliverer.waiting_letters(self) -> List<Text> {
   @office.top.list_names(Tray.spool.name)
 }
 
+// Whether this is the plan in the letter's folder: the one that a deliverer has just saved, or else
+// the one that it found there.
+spec fn is_saved_plan(plan: Plan) -> Bool {
+  (last Letter.save(saved, _) returned _ and saved.plan == plan)
+    or (Letter.save never called and last Letter.load returned found and found.plan == plan)
+}
+
 pub fn Deliverer.deliver(edit self, id: Str) -> Outcome {
   // The rules are read, and copies are made, only for a letter that was found with no plan.
   claim before editions.current_version(_) {
@@ -32,10 +41,53 @@ pub fn Deliverer.deliver(edit self, id: Str) -> Outcome {
 
   claim before copies.prepare(_, _, _) { last Letter.load returned found and found.plan is none }
 
-  // No copy goes out until a plan is saved.
-  claim before copies.hand_over(_, _, _, _) {
-    (last Letter.load returned found and found.plan is not none)
-      or (last Letter.save(saved, _) returned _ and saved.plan is not none)
+  // The letter that was found is routed once, by the rules that are in force and on today's date.
+  claim Letter.plan_trip.calls.size <= 1
+  claim before Letter.plan_trip(letter, edition, day) {
+    (last Letter.load returned found and letter == found)
+      and (last editions.current_version returned version and edition.version == version)
+      and (last calendar.today returned today and day == today)
+  }
+
+  // What's saved is that letter with that plan, once there's a copy for just the people in it.
+  claim before Letter.save(saved, _) {
+    last Letter.load returned found
+      and last Letter.plan_trip returned plan
+      and saved == Letter { ..found, plan }
+      and last copies.prepare(_, scan, people) returned _
+      and scan == found.file_name
+      and plan.is_for(people)
+  }
+
+  claim before copies.prepare(_, _, _) { Letter.save never called }
+
+  // No copy goes out until a plan is saved, and they go to just the people in that plan.
+  claim before copies.hand_over(_, _, scan, people) {
+    last Letter.load returned found
+      and scan == found.file_name
+      and any plan: Plan { is_saved_plan(plan) and plan.is_for(people) }
+  }
+
+  // By then the spool and the letter's folder have been synced, whoever wrote them.
+  claim before copies.hand_over(_, letter, _, _) {
+    (any io.Folder.sync(_, path) returned _ { path == "spool" })
+      and any io.Folder.sync(folder, path) returned _ { folder.name == letter.name and path == "" }
+  }
+
+  // The receipt is of that plan and of the earlier trips, and is saved before the letter leaves.
+  claim before receipts.text(letter, plan) {
+    is_saved_plan(plan)
+      and last Letter.load returned found
+      and letter.file_name == found.file_name
+      and letter.earlier == found.earlier
+  }
+
+  claim before Office.move_letter(_, _, _, _) {
+    last receipts.text returned receipt
+      and last io.Folder.save(_, name, contents, _, durable) returned _
+      and name == receipt_name
+      and contents == receipt.bytes
+      and durable
   }
 
   // A letter doesn't leave the spool while a desk has refused its copy.
@@ -43,8 +95,17 @@ pub fn Deliverer.deliver(edit self, id: Str) -> Outcome {
     last copies.hand_over returned refused and refused.is_empty()
   }
 
-  // It goes to the tray that its plan chooses.
-  claim before Office.move_letter(_, _, _, to) { last Plan.tray returned chosen and chosen == to }
+  // The scan is thrown away only if the saved plan doesn't return it.
+  claim before io.Folder.remove(_, _, _) {
+    if copies.hand_over returned _ {
+      last Plan.tray(plan) returned :delivered and is_saved_plan(plan)
+    }
+  }
+
+  // It goes to the tray that the saved plan chooses.
+  claim before Office.move_letter(_, moved, _, to) {
+    moved == id and last Plan.tray(plan) returned chosen and is_saved_plan(plan) and chosen == to
+  }
 
   held = @office.claim_letter(Tray.spool, id, 0s) else return :not_ours
   var letter = Letter.load(held.folder)
@@ -58,7 +119,7 @@ pub fn Deliverer.deliver(edit self, id: Str) -> Outcome {
   failures = copies.hand_over(@office, held.folder, letter.file_name, plan.recipients())
   if not failures.is_empty() { return :held_up(failures) }
 
-  held.folder.save("receipt.txt", receipts.text(letter, plan))
+  held.folder.save(receipt_name, receipts.text(letter, plan))
   if plan.tray() is :delivered { held.folder.remove(letter.file_name) }
   @office.move_letter(id, Tray.spool, plan.tray())
   :finished(plan)

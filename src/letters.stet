@@ -20,6 +20,11 @@ pub data Plan {
   dead_ends: List<DeadEnd>,
 }
 
+// Whether these are exactly the people who get a copy by this plan.
+pub spec fn Plan.is_for(self, people: [Name]) -> Bool {
+  people.size == @desks.size and every at, desk in @desks { people[at] == desk.end }
+}
+
 pub fn Plan.recipients(self) -> List<Name> { @desks.map(desk => desk.end) }
 
 // Where the letter itself ends up.
@@ -27,6 +32,11 @@ pub fn Plan.tray(self) -> Tray {
   // The mailroom keeps the scan unless somebody has a copy, even if no dead end was noticed.
   claim if result is :delivered { @desks.size + @passed_over.size > 0 }
   claim if @dead_ends.size > 0 { result is :returned }
+
+  // Otherwise it's delivered. It never stays in the spool.
+  claim if result is not :delivered {
+    result is :returned and (@dead_ends.size > 0 or @desks.size + @passed_over.size == 0)
+  }
 
   has_reached_nobody = @desks.is_empty() and @passed_over.is_empty()
   if has_reached_nobody or not @dead_ends.is_empty() { :returned } else { :delivered }
@@ -50,6 +60,9 @@ spec fn Letter.has_reached(self, person: Name) -> Bool {
 }
 
 pub fn Letter.plan_trip(self, edition: Edition, day: Date) -> Plan {
+  // It records the rules and the day that it follows.
+  claim result.version == edition.version and result.day == day and result.addresses == @addresses
+
   // Nobody is listed twice, on this trip or across trips.
   claim routing.is_one_each(result.desks)
   claim every desk in result.desks { not @has_reached(desk.end) }
@@ -92,7 +105,25 @@ pub fn Letter.readdress(edit self, addresses: [Name]) {
 }
 
 pub fn Letter.load(folder: io.Folder) -> Letter {
+  claim if succeeds {
+    last io.Folder.read(_, name, _) returned contents
+      and name == record_name
+      and every saved: Letter {
+        if json.means_as_saved(contents, saved) { result == saved }
+      }
+  }
+
   json.decode_saved<Letter>(folder.read(record_name))
 }
 
-pub fn Letter.save(self, folder: io.Folder) { folder.save(record_name, json.encode(self)) }
+pub fn Letter.save(self, folder: io.Folder) {
+  // The record is durable, and reads back as this very letter.
+  claim if succeeds {
+    last io.Folder.save(_, name, contents, _, durable) returned _
+      and name == record_name
+      and json.means_as_saved(contents, self)
+      and durable
+  }
+
+  folder.save(record_name, json.encode(self))
+}
