@@ -15,6 +15,22 @@ const waiting = "copies"
 
 // Makes a copy for each person, in place of any from a run that died before it saved its plan.
 pub fn prepare(letter: io.Folder, file_name: Str, people: [Name]) {
+  // Everyone gets one, and nobody else does.
+  claim if succeeds {
+    every person in people {
+      (any file_details.make_hard_link_in(_, _, link) returned _ { link == copy_for(person) })
+        or any io.Folder.copy_file(_, _, link, _) returned _ { link == copy_for(person) }
+    }
+  }
+
+  claim before file_details.make_hard_link_in(_, _, link) {
+    any person in people { link == copy_for(person) }
+  }
+
+  claim before io.Folder.copy_file(_, _, link, _) {
+    any person in people { link == copy_for(person) }
+  }
+
   letter.remove_tree(waiting, durable: false)
   letter.make_folders(waiting, private_mode)
 
@@ -33,6 +49,14 @@ pub fn prepare(letter: io.Folder, file_name: Str, people: [Name]) {
   letter.sync(waiting)
 }
 
+spec fn was_gone(person: Name) -> Bool {
+  any io.Folder.exists(_, path) returned false { path == copy_for(person) }
+}
+
+spec fn was_moved(person: Name) -> Bool {
+  any move_to_desk(_, _, _, served) returned _ { served == person }
+}
+
 // Moves the copies that are still waiting onto their desks. One desk that refuses its copy doesn't
 // hold up the others: this returns those failures, and their copies go on waiting.
 pub fn hand_over(
@@ -41,8 +65,33 @@ pub fn hand_over(
   file_name: Str,
   people: [Name],
 ) -> List<io.Error> {
+  // The only way onto a desk is to rename that person's own copy, which can't replace a file.
+  claim never uses files except [
+    files.read,
+    io.Folder.make_folders,
+    io.Folder.rename_new,
+    io.Folder.remove,
+    io.Folder.sync,
+    file_changes.sync_reachable,
+  ]
+
+  claim before io.Folder.rename_new(_, from, to, _, _) {
+    any person in people {
+      from == "copies/{person}" and to == "desks/{person}/{file_name}"
+    }
+  }
+
+  // If it reports no failure, every copy that was still waiting has been moved.
+  claim if succeeds and result.is_empty() {
+    every person in people { was_gone(person) or was_moved(person) }
+  }
+
   var failures = List<io.Error>(), ready = List<Name>()
-  for person in people {
+  for at, person in people {
+    invariant if failures.is_empty() {
+      every earlier in people[..at] { was_gone(earlier) or ready.has(earlier) }
+    }
+
     if not letter.exists(copy_for(person)) { continue }
     office.top.make_folders(desk_of(person), private_mode, durable: false) catch e {
       failures.push(e)
@@ -54,7 +103,12 @@ pub fn hand_over(
 
   // A power cut that took a new desk away would take the copy in it too.
   office.top.sync("desks")
-  for person in ready {
+  for at, person in ready {
+    invariant if failures.is_empty() {
+      (every other in people { was_gone(other) or ready.has(other) })
+        and every earlier in ready[..at] { was_moved(earlier) }
+    }
+
     move_to_desk(office, letter, file_name, person) catch e { failures.push(e) }
   }
 
@@ -69,6 +123,17 @@ fn copy_for(person: Name) -> Text { "{waiting}/{person}" }
 fn desk_of(person: Name) -> Text { "desks/{person}" }
 
 fn move_to_desk(office: Office, letter: io.Folder, file_name: Str, person: Name) {
+  // It succeeds only if it renamed the copy, or found that very file on the desk.
+  claim if succeeds {
+    io.Folder.rename_new returned _ or is_same_file returned true
+  }
+
+  // A copy is removed only once that file is durably on the desk.
+  claim before io.Folder.remove(_, _, _) {
+    is_same_file returned true
+      and any io.Folder.sync(_, path) returned _ { path == desk_of(person) }
+  }
+
   (from, to) = (copy_for(person), "{desk_of(person)}/{file_name}")
   letter.rename_new(from, to, durable: false, into: office.top) catch e {
     // On a disk with no journal, a power cut can leave a renamed file with both of its names.
@@ -79,5 +144,10 @@ fn move_to_desk(office: Office, letter: io.Folder, file_name: Str, person: Name)
 }
 
 fn is_same_file(first: io.Stat?, second: io.Stat?) -> Bool {
+  claim result
+    == ((first, second) is (some(one), some(other))
+      and one.device == other.device
+      and one.inode == other.inode)
+
   (first, second) is (some(one), some(other)) and one.is_same_file(other)
 }
