@@ -3,7 +3,10 @@ import cli
 import io
 import time { Date }
 import ./calendar
+import ./copies
+import ./delivery { Deliverer }
 import ./editions
+import ./letters { Letter }
 import ./office { Office }
 import ./posting
 import ./routing
@@ -35,6 +38,22 @@ data DeliverOptions {
 
 Options is cli.Cli { office as "OFFICE", command as "COMMAND" }
 RouteOptions is cli.Cli { on as "--on DAY" }
+
+// The claims on these functions cover the whole program, since no command can go around them.
+claim never uses copies.prepare except [Deliverer.deliver]
+claim never uses copies.hand_over except [Deliverer.deliver]
+claim never uses Office.move_letter except [Deliverer.deliver, posting.resend]
+claim never uses Letter.save except [Deliverer.deliver, posting.post, posting.resend]
+
+claim never uses files except [
+  files.read,
+  Office.open,
+  editions.install,
+  posting.post,
+  posting.resend,
+  Deliverer.waiting_letters,
+  Deliverer.deliver,
+]
 
 fn main() -> u8 {
   options = cli.read<Options>("mailroom") catch e { return cli.report(e) }

@@ -27,6 +27,11 @@ pub StillBeingWritten is Shown {
 // A letter's id is a hash of all that's posted. So a scanner that can't tell whether its post went
 // through can repeat it, and nobody gets the letter twice.
 pub fn post(office: Office, scan_path: Path, scan_name: Str, addresses: [Name]) -> Posted {
+  // A letter enters the spool only if its id wasn't found in any tray.
+  claim before io.Folder.rename_new(_, _, to, _, _) {
+    last Office.find(_, id) returned none and to == Tray.spool.path_of(id)
+  }
+
   scan = file_details.open_regular_file(scan_path)
   if not wait_until_closed(scan_path) { fail StillBeingWritten { name: scan.name } }
 
@@ -62,6 +67,18 @@ pub NotReturned is Shown {
 // Sends a returned letter out again. Posting its scan anew would give a second copy to everyone
 // whom it did reach.
 pub fn resend(office: Office, id: Str, addresses: [Name]) {
+  // The record that's saved is ready for a new plan, and forgets nobody who has had the letter.
+  claim before Letter.save(saved, _) {
+    last Letter.load returned found
+      and saved.plan is none
+      and saved.file_name == found.file_name
+      and saved.earlier
+        == found.earlier + if found.plan is some(finished) { [finished] } else { [] }
+  }
+
+  // Only then does the letter go back in the spool.
+  claim before Office.move_letter(_, _, _, _) { Letter.save returned _ }
+
   held = office.claim_letter(Tray.returned, id, forever) else fail NotReturned { id }
   var letter = Letter.load(held.folder)
   letter.readdress(addresses)
