@@ -1,3 +1,4 @@
+import random
 import ./rules_file
 
 fn january(day: Int) -> Date { Date.of(2027, 1, day) else panic("that's a date") }
@@ -144,4 +145,85 @@ test "routing agrees with a slow model" (model: Company, addresses: List<Who>, d
   for found in routing.desks + routing.dead_ends.map(dead_end => dead_end.route) {
     model.expect_true_route(found, addresses, day)
   }
+}
+
+// A larger model, in which each name is a number. A person who passes mail on does so by a forward.
+data Tangle { is_person: List<Bool>, next: List<List<Int>> }
+
+// Most links are to a close number, which makes long chains, and loops that lead into other loops.
+fn Tangle.draw(edit rng: random.Rng) -> Tangle {
+  size = 1 + rng.below(40)
+  reach = 1 + rng.below(8)
+  Tangle {
+    is_person: List.filled_by(size, _ => rng.below(2) == 0),
+    next: List.filled_by(size, from => {
+      count = if rng.below(12) == 0 { 0 } else { 1 + rng.below(3) }
+      List.filled_by(count, _ => (from + rng.below(reach + 3) - 2).floor_mod(size))
+    }),
+  }
+}
+
+fn Tangle.text(self) -> Text {
+  var text = ""
+  for at, next in @next {
+    listed = next.map(to => "{to}").join(" ")
+    text.add(if @is_person[at] { "person {at}\n" } else { "group {at}: {listed}\n" })
+    if @is_person[at] and not next.is_empty() { text.add("forward {at} 2027-01-01: {listed}\n") }
+  }
+
+  text
+}
+
+fn Tangle.has_desk(self, at: Int) -> Bool { @is_person[at] and @next[at].is_empty() }
+
+const no_way = 1000
+
+// The fewest steps, from one up, that lead from each name to each other.
+fn Tangle.distances(self) -> List<List<Int>> {
+  size = @next.size
+  var steps = @next.map(next => List.filled_by(size, to => if next.has(to) { 1 } else { no_way }))
+  for via in 0..size {
+    for from in 0..size {
+      for to in 0..size {
+        steps[from][to] = min(steps[from][to], steps[from][via] + steps[via][to])
+      }
+    }
+  }
+
+  steps
+}
+
+fn number(name: Str) -> Int { name.to_int() else panic("{name} is in no rule") }
+
+test "among many names, each loop is reported apart, and each route is a shortest" (seed: u64) {
+  var rng = random.new(seed)
+  tangle = Tangle.draw(edit rng)
+  routing = route(rules_file.parse(tangle.text()), ["0"], january(1))
+
+  steps = tangle.distances()
+  reached = List.filled_by(steps.size, at => at).filter(at => at == 0 or steps[0][at] < no_way)
+  desks = reached.filter(at => tangle.has_desk(at))
+  expect routing.desks.map(desk => number(desk.end)).sorted() == desks
+
+  loops = reached
+    .filter(at => steps[at][at] < no_way and desks.all(desk => steps[at][desk] == no_way))
+    .map(at => reached.filter(other => steps[at][other] < no_way and steps[other][at] < no_way))
+
+  reported = routing.dead_ends.filter_map(dead_end => {
+    :closed_loop(among) = dead_end.reason else return none
+    expect among.has(dead_end.route.end)
+    among.map(name => number(name)).sorted()
+  })
+
+  expect reported.sorted() == Set.of(loops).keys().sorted()
+  for found in routing.desks + routing.dead_ends.map(dead_end => dead_end.route) {
+    expect found.via.size == if found.end == "0" { 0 } else { steps[0][number(found.end)] }
+  }
+}
+
+test "a long loop is one dead end, though the letter reaches somebody else" {
+  ring = List.filled_by(50_000, i => "group g{i}: g{(i + 1) % 50_000}\n").join("")
+  routing = route(rules_file.parse("{ring}person ann"), ["ann", "g0"], january(1))
+  expect routing.desks.size == 1
+  expect routing.dead_ends is [DeadEnd { reason: :closed_loop(among), .. }] and among.size == 50_000
 }
