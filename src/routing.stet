@@ -1,6 +1,8 @@
 // Works out which desks a letter's addresses lead to, and where they lead nowhere.
-import graph { Graph }
+part dead_ends
+
 import time { Date }
+import ./reach { Edge }
 import ./rules { Name, Rules, Step }
 
 // A name that passed the letter on, to its members or by a forward.
@@ -221,37 +223,6 @@ fn find_desks(visits: [Visit]) -> List<Route> {
   }
 
   desks
-}
-
-// Finds the names that have no desk, and nobody to pass the letter on to.
-fn find_stops(visits: [Visit]) -> List<DeadEnd> {
-  var stops = List<DeadEnd>()
-  for at, visit in visits {
-    if visit.step is :desk or not visit.step.next().is_empty() { continue }
-    reason: Reason = if visit.step is :unknown { :unknown_name } else { :empty_group }
-    stops.push(DeadEnd { route: route_to(visits, at), reason })
-  }
-
-  stops
-}
-
-// Finds the loops from which no desk can be reached. A loop with a way out does no harm, as when
-// someone forwards to their own department.
-fn find_loops(visits: [Visit]) -> List<DeadEnd> {
-  var positions = Map<Name, Int>()
-  for at, visit in visits { positions[visit.name] = at }
-  leads_to = Graph.of_lists(visits.map(visit => visit.step.next().map(name => positions[name])))
-  reaches_desk = leads_to.ancestors(visits.map(visit => visit.step is :desk))
-
-  var loops = Map<Int, List<Size>>()
-  for at, cycle in leads_to.cycles() {
-    if cycle is some(id) and not reaches_desk[at] { loops.get_or_insert(id, []).push(at) }
-  }
-
-  loops.map((_, members) => DeadEnd {
-    route: route_to(visits, members[0]),
-    reason: :closed_loop(members.map(at => visits[at].name)),
-  })
 }
 
 // Shows a route as in `sales > ann (away) > bob`.
