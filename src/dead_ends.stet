@@ -1,8 +1,58 @@
 // Finds where a letter gets stuck, among the names that it has visited.
 part of routing
 
+// Whether each visit has its name's step, and each name that they lead to has just one visit.
+spec fn is_complete(rules: Rules, day: Date, visits: [Visit]) -> Bool {
+  has_no_repeats(visits) and every visit in visits {
+    visit.step == rules.step(visit.name, day)
+      and every name in visit.step.next() { has_visited(visits, name) }
+  }
+}
+
+fn find_dead_ends(visits: [Visit], rules: ProofOnly<Rules>, day: ProofOnly<Date>) -> List<DeadEnd> {
+  proved require is_complete(rules, day, visits)
+
+  claim every visit in visits {
+    if is_stuck(rules, day, visit.name) { not result.is_empty() }
+  }
+
+  claim every circle: Route {
+    if has_visited(visits, circle.end)
+        and is_stuck(rules, day, circle.end)
+        and is_loop(rules, day, circle) {
+      is_in_reported_loop(result, circle.end)
+    }
+  }
+
+  claim every visit in visits {
+    if is_stop(visit.step) { is_reported_stop(result, visit.name, visit.step) }
+  }
+
+  claim every dead_end in result {
+    follows(visits, dead_end.route) and is_stuck(rules, day, dead_end.route.end)
+  }
+
+  stops = find_stops(visits)
+  prove every visit in visits {
+    if is_stop(visit.step) { is_stuck(rules, day, visit.name) }
+  } by {
+    trap_is_stuck(rules, day, [visit.name])
+  }
+
+  stops + find_loops(visits, rules, day)
+}
+
 // Finds the names that have no desk, and nobody to pass the letter on to.
 fn find_stops(visits: [Visit]) -> List<DeadEnd> {
+  claim every visit in visits {
+    if is_stop(visit.step) { is_reported_stop(result, visit.name, visit.step) }
+  }
+
+  claim every stop in result {
+    follows(visits, stop.route)
+      and any visit in visits { is_stop(visit.step) and visit.name == stop.route.end }
+  }
+
   var stops = List<DeadEnd>()
   for at, visit in visits {
     if visit.step is :desk or not visit.step.next().is_empty() { continue }
@@ -15,23 +65,138 @@ fn find_stops(visits: [Visit]) -> List<DeadEnd> {
 
 // Finds the loops from which no desk can be reached. A loop with a way out does no harm, as when
 // someone forwards to their own department.
-fn find_loops(visits: [Visit]) -> List<DeadEnd> {
-  loops = reach.closed_loops(visits.map(visit => visit.step is :desk), edges_between(visits))
-  loops.map(members => DeadEnd {
-    route: route_to(visits, members[0]),
-    reason: :closed_loop(members.map(at => visits[at].name)),
-  })
+fn find_loops(visits: [Visit], rules: ProofOnly<Rules>, day: ProofOnly<Date>) -> List<DeadEnd> {
+  proved require is_complete(rules, day, visits)
+
+  claim every visit in visits {
+    if is_stuck(rules, day, visit.name) {
+      not result.is_empty() or any other in visits { is_stop(other.step) }
+    }
+  }
+
+  claim every circle: Route {
+    if has_visited(visits, circle.end)
+        and is_stuck(rules, day, circle.end)
+        and is_loop(rules, day, circle) {
+      is_in_reported_loop(result, circle.end)
+    }
+  }
+
+  claim every dead_end in result {
+    follows(visits, dead_end.route) and is_stuck(rules, day, dead_end.route.end)
+  }
+
+  edges = edges_between(visits)
+  is_cut_off = find_stuck(visits, edges, rules, day)
+  level = reach.levels(visits.size, edges)
+  loops = describe_loops(visits, reach.loops_among(is_cut_off, level, edges))
+
+  prove never_climbs(visits, level)
+  prove reports_level_steps(rules, day, visits, level, loops)
+  prove every at, visit in visits {
+    if is_stuck(rules, day, visit.name) {
+      not loops.is_empty() or any other in visits { is_stop(other.step) }
+    }
+  } by {
+    stuck_name_leads_to_dead_end(rules, day, visits, level, loops, at)
+  }
+
+  prove every circle: Route {
+    if has_visited(visits, circle.end)
+        and is_stuck(rules, day, circle.end)
+        and is_loop(rules, day, circle) {
+      is_in_reported_loop(loops, circle.end)
+    }
+  } by {
+    loop_is_reported(rules, day, visits, level, loops, circle)
+  }
+
+  loops
+}
+
+spec fn passes(visits: [Visit], from: Int, to: Int) -> Bool {
+  0 <= from < visits.size
+    and 0 <= to < visits.size
+    and visits[from].step.next().has(visits[to].name)
+}
+
+spec fn are_edges_of(visits: [Visit], edges: [Edge]) -> Bool {
+  (every edge in edges { passes(visits, edge.0, edge.1) }) and every from in 0..visits.size {
+    every to in 0..visits.size {
+      if passes(visits, from, to) { edges.has((from, to)) }
+    }
+  }
 }
 
 // Joins each visit to those that it passes the letter on to, by their positions.
 fn edges_between(visits: [Visit]) -> List<Edge> {
+  proved require has_no_repeats(visits)
+  claim are_edges_of(visits, result)
+
   var positions = Map<Name, Int>()
-  for at, visit in visits { positions[visit.name] = at }
+  for at, visit in visits {
+    invariant every name, position in positions {
+      0 <= position < at and visits[position].name == name
+    }
+
+    positions[visit.name] = at
+  }
 
   var edges = List<Edge>()
   for at, visit in visits {
-    for name in visit.step.next() { edges.push((at, positions[name])) }
+    invariant every edge in edges { passes(visits, edge.0, edge.1) }
+    invariant every from in 0..at {
+      every to in 0..visits.size {
+        if passes(visits, from, to) { edges.has((from, to)) }
+      }
+    }
+
+    edges.append(visit.step.next().map(name => (at, positions[name])))
   }
 
   edges
+}
+
+// Flags the visits from which no desk can be reached.
+fn find_stuck(
+  visits: [Visit],
+  edges: [Edge],
+  rules: ProofOnly<Rules>,
+  day: ProofOnly<Date>,
+) -> List<Bool> {
+  proved require is_complete(rules, day, visits) and are_edges_of(visits, edges)
+  claim result.size == visits.size
+    and every at, visit in visits { result[at] == is_stuck(rules, day, visit.name) }
+
+  has_desk = visits.map(visit => visit.step is :desk)
+  is_cut_off = reach.cut_off_from(has_desk, edges)
+
+  spec trap = range_list(0, visits.size).filter(at => is_cut_off[at]).map(at => visits[at].name)
+  prove every at, visit in visits { trap.has(visit.name) == is_cut_off[at] }
+  prove is_trap(rules, day, trap)
+  proof trap_is_stuck(rules, day, trap)
+
+  spec stuck = visits.map(visit => is_stuck(rules, day, visit.name))
+  prove reach.avoids(has_desk, edges, stuck)
+  is_cut_off
+}
+
+fn describe_loops(visits: [Visit], loops: [List<Int>]) -> List<DeadEnd> {
+  proved require every members in loops {
+    members.size > 0 and every at in members { 0 <= at < visits.size }
+  }
+
+  claim every members in loops {
+    every at in members { is_in_reported_loop(result, visits[at].name) }
+  }
+
+  claim every dead_end in result {
+    follows(visits, dead_end.route)
+      and any members in loops { dead_end.route.end == visits[members[0]].name }
+  }
+
+  loops.map(members => DeadEnd {
+    route: route_to(visits, members[0]),
+    reason: :closed_loop(members.map(at => visits[at].name)),
+  })
 }

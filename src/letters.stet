@@ -82,6 +82,18 @@ pub fn Letter.plan_trip(self, edition: Edition, day: Date) -> Plan {
 
   claim every person in result.passed_over { @has_reached(person) }
 
+  // It keeps every dead end. If the letter can get stuck anywhere, it returns to the mailroom.
+  claim if routing.route(edition.rules, @addresses, day) returns all {
+    result.dead_ends == all.dead_ends
+  }
+
+  claim every way: Route {
+    if routing.is_true_route(edition.rules, @addresses, day, way)
+        and routing.is_stuck(edition.rules, day, way.end) {
+      result.tray() is :returned
+    }
+  }
+
   found = routing.route(edition.rules, @addresses, day)
   served = Set.of(@earlier.flat_map(trip => trip.recipients()))
   Plan {

@@ -48,7 +48,7 @@ fn Searcher.mark(self, edit marks: [Bool], starts: [Int]) -> List<Int> {
 }
 
 // Flags each node from which no goal can be reached.
-fn cut_off_from(is_goal: [Bool], edges: [Edge]) -> List<Bool> {
+pub fn cut_off_from(is_goal: [Bool], edges: [Edge]) -> List<Bool> {
   // The flagged nodes have no goal among them, and no way out.
   claim avoids(is_goal, edges, result)
 
@@ -84,7 +84,7 @@ fn nodes(size: Size) -> List<Int> { List.filled_by(size, at => at) }
 
 // Gives each node a level, which it shares with the nodes that it can both reach and be reached
 // from. This is Kosaraju's algorithm.
-fn levels(size: Size, edges: [Edge]) -> List<Size> {
+pub fn levels(size: Size, edges: [Edge]) -> List<Size> {
   // No edge leads up, so all the nodes of a loop are on one level.
   claim result.size == size and is_graph(size, edges)
   claim every edge in edges { result[edge.1] <= result[edge.0] }
@@ -115,17 +115,39 @@ fn levels(size: Size, edges: [Edge]) -> List<Size> {
   levels
 }
 
-// Returns the nodes of each loop from which no goal can be reached. Loops that share a node count
-// as one.
-pub fn closed_loops(is_goal: [Bool], edges: [Edge]) -> List<List<Int>> {
-  is_cut_off = cut_off_from(is_goal, edges)
-  level = levels(is_goal.size, edges)
+// Returns the flagged nodes that are on a loop, with a list for each level.
+pub fn loops_among(flags: [Bool], level: [Size], edges: [Edge]) -> List<List<Int>> {
+  proved require level.size == flags.size and is_graph(flags.size, edges)
 
-  var is_on_loop = List.filled(is_goal.size, false)
-  for (from, to) in edges {
+  claim every members in result {
+    members.size > 0 and every at in members { 0 <= at < flags.size and flags[at] }
+  }
+
+  claim every edge in edges {
+    if flags[edge.0] and level[edge.0] == level[edge.1] {
+      any members in result { members.has(edge.0) }
+    }
+  }
+
+  var is_on_loop = List.filled(flags.size, false)
+  for done, (from, to) in edges {
+    invariant is_on_loop.size == flags.size
+    invariant every edge in edges[..done] {
+      if level[edge.0] == level[edge.1] { is_on_loop[edge.0] }
+    }
+
     if level[from] == level[to] { is_on_loop[from] = true }
   }
 
-  looping = nodes(is_goal.size).filter(at => is_on_loop[at] and is_cut_off[at])
-  looping.group_by(at => level[at]).values()
+  looping = nodes(flags.size).filter(at => is_on_loop[at] and flags[at])
+  loops = looping.group_by(at => level[at]).values()
+  prove every at in looping {
+    any members in loops { members.has(at) }
+  }
+
+  prove every at in 0..flags.size {
+    if is_on_loop[at] and flags[at] { nodes(flags.size)[at] == at and looping.has(at) }
+  }
+
+  loops
 }

@@ -1,5 +1,5 @@
 // Works out which desks a letter's addresses lead to, and where they lead nowhere.
-part dead_ends
+part dead_ends, proofs/dead_ends
 
 import time { Date }
 import ./reach { Edge }
@@ -36,6 +36,37 @@ pub spec fn is_one_each(desks: [Route]) -> Bool {
   }
 }
 
+// A trap is a set of names that has no desk in it, and passes mail to nobody outside it. So a name
+// is stuck just if no desk can be reached from it.
+pub spec fn is_stuck(rules: Rules, day: Date, name: Name) -> Bool {
+  any trap: List<Name> { is_trap(rules, day, trap) and trap.has(name) }
+}
+
+spec fn is_trap(rules: Rules, day: Date, names: [Name]) -> Bool {
+  every name in names {
+    rules.step(name, day) is not :desk
+      and every next in rules.step(name, day).next() { names.has(next) }
+  }
+}
+
+// Whether the rules pass a letter along this route, back to where it began.
+spec fn is_loop(rules: Rules, day: Date, way: Route) -> Bool {
+  way.via.size > 0 and is_true_route(rules, [way.end], day, way)
+}
+
+spec fn is_in_reported_loop(dead_ends: [DeadEnd], name: Name) -> Bool {
+  any dead_end in dead_ends { dead_end.reason is :closed_loop(names) and names.has(name) }
+}
+
+spec fn is_stop(step: Step) -> Bool { step is not :desk and step.next().is_empty() }
+
+spec fn is_reported_stop(dead_ends: [DeadEnd], name: Name, step: Step) -> Bool {
+  any dead_end in dead_ends {
+    dead_end.route.end == name
+      and dead_end.reason == if step is :unknown { :unknown_name } else { :empty_group }
+  }
+}
+
 pub fn route(rules: Rules, addresses: [Name], day: Date) -> Routing {
   // Nobody is listed twice.
   claim is_one_each(result.desks)
@@ -52,6 +83,38 @@ pub fn route(rules: Rules, addresses: [Name], day: Date) -> Routing {
     }
   }
 
+  // If the letter can get stuck anywhere, there's a dead end, whoever else it reaches.
+  claim every way: Route {
+    if is_true_route(rules, addresses, day, way) and is_stuck(rules, day, way.end) {
+      not result.dead_ends.is_empty()
+    }
+  }
+
+  // Each name that it reaches on a loop with no real recipient is reported as being on one.
+  claim every way: Route {
+    every circle: Route {
+      if is_true_route(rules, addresses, day, way)
+          and is_stuck(rules, day, way.end)
+          and is_loop(rules, day, circle)
+          and circle.end == way.end {
+        is_in_reported_loop(result.dead_ends, way.end)
+      }
+    }
+  }
+
+  // So is each unknown name and each empty group, as what it is.
+  claim every way: Route {
+    if is_true_route(rules, addresses, day, way) and is_stop(rules.step(way.end, day)) {
+      is_reported_stop(result.dead_ends, way.end, rules.step(way.end, day))
+    }
+  }
+
+  // No dead end is a false alarm: the letter does get there, and no desk can be reached from there.
+  claim every dead_end in result.dead_ends {
+    is_true_route(rules, addresses, day, dead_end.route)
+      and is_stuck(rules, day, dead_end.route.end)
+  }
+
   visits = explore(rules, addresses, day)
   prove every way: Route {
     if is_true_route(rules, addresses, day, way) { has_visited(visits, way.end) }
@@ -59,7 +122,10 @@ pub fn route(rules: Rules, addresses: [Name], day: Date) -> Routing {
     route_is_visited(rules, addresses, day, visits, way, way.via.size)
   }
 
-  Routing { desks: find_desks(visits), dead_ends: find_stops(visits) + find_loops(visits) }
+  Routing {
+    desks: find_desks(visits),
+    dead_ends: find_dead_ends(visits, proof_only(rules), proof_only(day)),
+  }
 }
 
 spec fn has_visited(visits: [Visit], name: Name) -> Bool {
