@@ -271,6 +271,44 @@ test "a letter can be readdressed each time it returns, and only then" with scen
   })
 }
 
+test "every dead end and every trip is reported, however many there are" with scenarios {
+  with_office(() => {
+    addresses = "sales carl treasurer zed"
+    dead_ends = [
+      "dead end: treasurer: has no members\n",
+      "dead end: zed: no such name\n",
+      "dead end: carl: loop with no real recipient, among carl, dora\n",
+    ]
+
+    expect mailroom("route {addresses}").stdout
+      == "sales > ann\nsales > export > bob\n{dead_ends.join("")}"
+
+    id = post_bill(addresses)
+    expect succeed("deliver")
+      == "{id} delivered to 2 desks, and returned to the mailroom\n{id} {dead_ends.join("{id} ")}"
+
+    for _ in 0..2 {
+      _ = succeed("resend {id}")
+      _ = succeed("deliver")
+    }
+
+    trips = [
+      ("  to ann: sales > ann\n  to bob: sales > export > bob\n", 2),
+      ("  already had it: ann\n  already had it: bob\n", 0),
+      ("  already had it: ann\n  already had it: bob\n", 0),
+    ].map(((people, count)) => """
+
+      Addressed to sales, carl, treasurer, zed
+      Routed on {today()} by rules {current_version()}
+      {people}  {dead_ends.join("  ")}Outcome: delivered to {count} desks, and returned to the mailroom
+
+      """)
+
+    expect read_file("office/returned/{id}/receipt.txt")
+      == "Receipt for {id}-bill.pdf\n{trips.join("")}"
+  })
+}
+
 test "a watching deliverer takes each letter at once, by the rules of that moment" with scenarios {
   with_office(() => {
     _ = post_bill("ann")

@@ -35,6 +35,14 @@ test "a group can be forwarded, and a forward can have no end" {
   expect step("export", "9999-12-31") == :forward(["carl"])
 }
 
+test "a long list of members or targets is kept whole" {
+  names = List.filled_by(20_000, i => parse_name("p{i}"))
+  listed = names.join(" ")
+  wide = parse("person {listed}\ngroup all: {listed}\nforward p0 2027-01-01: {listed}")
+  day = Date.of(2027, 1, 1) else panic("that's a date")
+  expect wide.step("all", day) == :expand(names) and wide.step("p0", day) == :forward(names)
+}
+
 test "a file from Windows, and an empty one, can be read" {
   expect parse("\u{feff}person ann\r\nperson bob\r\n").entries.keys() == ["ann", "bob"]
   expect parse("").entries.is_empty()
