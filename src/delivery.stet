@@ -107,6 +107,16 @@ pub fn Deliverer.deliver(edit self, id: Str) -> Outcome {
     moved == id and last Plan.tray(plan) returned chosen and is_saved_plan(plan) and chosen == to
   }
 
+  // Unless it fails, it finishes the letter, or has one of two reasons not to.
+  claim if succeeds {
+    match result {
+      :not_ours => any Office.claim_letter returned claimed { claimed is none }
+      :held_up(failures) =>
+        not failures.is_empty() and last copies.hand_over returned refused and refused == failures
+      :finished(plan) => is_saved_plan(plan) and Office.move_letter returned _
+    }
+  }
+
   held = @office.claim_letter(Tray.spool, id, 0s) else return :not_ours
   var letter = Letter.load(held.folder)
   plan = letter.plan else @settle_plan(held.folder, edit letter)
