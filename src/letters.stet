@@ -96,11 +96,19 @@ pub fn Letter.plan_trip(self, edition: Edition, day: Date) -> Plan {
 
   found = routing.route(edition.rules, @addresses, day)
   served = Set.of(@earlier.flat_map(trip => trip.recipients()))
+  desks = found.desks.filter(desk => not served.has(desk.end))
+
+  // Without these steps the proof that nobody is left out only just passes.
+  prove every person: Name { served.has(person) == @has_reached(person) }
+  prove every desk in found.desks {
+    @has_reached(desk.end) or any kept in desks { kept.end == desk.end }
+  }
+
   Plan {
     addresses: @addresses,
     version: edition.version,
     day,
-    desks: found.desks.filter(desk => not served.has(desk.end)),
+    desks,
     passed_over: found.desks.map(desk => desk.end).filter(person => served.has(person)),
     dead_ends: found.dead_ends,
   }
