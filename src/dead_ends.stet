@@ -91,7 +91,6 @@ fn find_loops(visits: [Visit], rules: ProofOnly<Rules>, day: ProofOnly<Date>) ->
   level = reach.levels(visits.size, edges)
   loops = describe_loops(visits, reach.loops_among(is_cut_off, level, edges))
 
-  prove never_climbs(visits, level)
   prove reports_level_steps(rules, day, visits, level, loops)
   prove every at, visit in visits {
     if is_stuck(rules, day, visit.name) {
@@ -145,11 +144,6 @@ fn edges_between(visits: [Visit]) -> List<Edge> {
   var edges = List<Edge>()
   for at, visit in visits {
     invariant every edge in edges { passes(visits, edge.0, edge.1) }
-    invariant every from in 0..at {
-      every to in 0..visits.size {
-        if passes(visits, from, to) { edges.has((from, to)) }
-      }
-    }
 
     edges.append(visit.step.next().map(name => (at, positions[name])))
   }

@@ -131,7 +131,6 @@ pub fn loops_among(flags: [Bool], level: [Size], edges: [Edge]) -> List<List<Int
 
   var is_on_loop = List.filled(flags.size, false)
   for done, (from, to) in edges {
-    invariant is_on_loop.size == flags.size
     invariant every edge in edges[..done] {
       if level[edge.0] == level[edge.1] { is_on_loop[edge.0] }
     }

@@ -58,7 +58,6 @@ proof fn stuck_name_leads_to_dead_end(
 
   if visits[at].step.next().first() is some(name) {
     next = position_of(visits, name)
-    prove passes(visits, at, next)
     if level[next] < level[at] {
       stuck_name_leads_to_dead_end(rules, day, visits, level, loops, next)
     }
@@ -80,11 +79,10 @@ proof fn loop_is_reported(
     is_loop(rules, day, circle)
   claim is_in_reported_loop(loops, circle.end)
 
-  prove name_at(circle, 0) == circle.end
-
-  route_descends(rules, day, visits, level, circle, 1)
   route_descends(rules, day, visits, level, circle, circle.via.size)
-  prove passes(visits, position_of(visits, circle.end), position_of(visits, name_at(circle, 1)))
+
+  // The loop's first step can't go down, since the rest of it could never climb back.
+  prove level[position_of(visits, name_at(circle, 1))] == level[position_of(visits, circle.end)]
 }
 
 // From its second name on, a route never climbs.
@@ -126,8 +124,5 @@ proof fn route_stays_stuck(rules: Rules, day: Date, name: Name, way: Route, at: 
     0 <= at <= way.via.size
   claim is_stuck(rules, day, name_at(way, at))
 
-  if at > 0 {
-    route_stays_stuck(rules, day, name, way, at - 1)
-    prove rules.step(name_at(way, at - 1), day).next().has(name_at(way, at))
-  }
+  if at > 0 { route_stays_stuck(rules, day, name, way, at - 1) }
 }
