@@ -81,6 +81,11 @@ pub fn hand_over(
     }
   }
 
+  // Nothing is ever removed from a desk.
+  claim before io.Folder.remove(_, path, _) {
+    path == "copies" or any person in people { path == "copies/{person}" }
+  }
+
   // If it reports no failure, every copy that was still waiting has been moved.
   claim if succeeds and result.is_empty() {
     every person in people { was_gone(person) or was_moved(person) }
