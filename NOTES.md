@@ -6,6 +6,9 @@
   so that two absent colleagues neither hold up a whole department nor silently miss their mail.
 - **Which version of the rules does a resent letter follow?** Here a resend is a new trip, under
   the rules of that moment, since mending the rules is the usual reason for it.
+- **May the mailroom user's group read the desks?** Here it may, as far as the umask allows, so that
+  the mailroom can still deliver to a desk that's been given to its owner. If that user's group is
+  one that everybody is in, everybody can read the mail.
 
 ## Rules that must always hold
 1. Nobody gets a letter twice: not through several groups, not from racing deliverers, and not
@@ -31,8 +34,9 @@
 - A loop is a dead end only if no desk can be reached from it. An unknown address and a group with
   no members are dead ends too.
 - The receipt shows one shortest route to each desk, and is written when the letter is finished.
-- A desk that refuses its copy (it's a link, isn't writable or has a file of that name) keeps the
-  letter in the spool, under its saved plan, until it's mended. Other desks get theirs meanwhile.
+- A desk that refuses its copy (it's a link, isn't writable or has another file of that name, even
+  with the same contents) keeps the letter in the spool, under its saved plan, until it's mended.
+  Other desks get theirs meanwhile.
 - `deliver` passes over a letter that another deliverer holds. With `--watch` it tries such letters,
   and held-up ones, again within five seconds, and reports each trouble once.
 - Once a scan has as many hard links as the disk allows, further desks share a second copy of it.

@@ -77,22 +77,48 @@ inside that folder, and saves the plan. It then renames each link onto its desk,
 copy and uses it up in one step. So whoever resumes the letter just moves the links that are left.
 
 That takes **one local, journaling file system** for the whole office, such as ext4 or XFS. Run all
-the commands as one user. Desks are made when they're first needed, and are closed to other users.
-To give someone theirs, make them its owner, and keep it writable for the mailroom's user.
+the commands as one user. Desks are made when they're first needed. They and the trays are closed to
+other users, except those in the mailroom user's own group, so don't share that group. To give
+someone their desk, make them its owner, and keep it writable for the mailroom's user.
 
 ## What's proved
-- A letter's plan lists nobody twice, and nobody who was on one of its earlier trips.
-- Apart from those, it lists exactly the people whom the rules lead to and who aren't forwarding
-  that day, each with a route that the rules allow. Reading the rules file, and looking up a group's
-  members or a forward's targets, are only tested.
-- A deliverer reads the rules and makes copies only for a letter that it found with no plan. It hands
-  out none until a plan is saved, and doesn't take the letter out of the spool when a desk has
-  refused its copy. Noticing a refusal is only tested.
-- A plan that reaches nobody, or has a dead end, ends in `returned/`. Finding and describing the dead
-  ends is only tested, against a slow model.
+**Who gets a letter**
+- Mail for a name goes to all the targets of its forwards that cover the day. With no such forward,
+  it goes to all of a group's members, or stays at a person's desk. It goes nowhere else.
+- A letter's plan lists exactly the desks that those steps lead to, each once and with a true route,
+  apart from the people who were on one of its earlier trips. A resend forgets no trip.
+
+**Loops and other dead ends**
+- If a letter reaches any name from which no desk can be reached, its plan has a dead end and
+  returns it to the mailroom, whoever else gets a copy. So does a plan that reaches nobody.
+- Of the names that it reaches, each one on a loop with no real recipient is listed in a loop, and
+  each unknown name and empty group is listed as that.
+- Each dead end has a true route, and no desk can be reached from where that ends.
+
+**What a deliverer does with the plan**
+- It reads the rules and makes copies only for a letter that it found with no plan. It routes that
+  letter once, and saves the plan, which reads back the same, before any copy goes out.
+- It makes copies for just the people in the saved plan, and hands over to just those. It does that
+  by renaming each one's copy onto their own desk, and never replaces or removes a file there.
+- A letter leaves the spool only after every copy that was still waiting has been moved, or found on
+  its desk already, and a receipt has been made from the saved plan and saved. It goes to the tray
+  that this plan chooses. After handing over, its scan is removed only if that's `delivered/`.
+- `post` adds a letter only if its search of the trays didn't find that id.
+
+**Where the proofs stop.** They begin with the rules as they were parsed, and end at the calls that
+one command makes to the file system. They assume the claims of Stet's libraries, and don't rule out
+a panic. Two things are checked at run time: that a name is safe as a folder's name, and that a
+version of the rules still matches its hash when it's loaded.
 
 ## What's only tested
-That the disk ends up as the plan says, with one copy for each desk, and the text of the receipts.
-Simulations try kills, power cuts, disk errors and races, while recipients delete their mail and the
-rules change. Scripts race and kill real deliverers, and send one letter to 66,000 desks. Desks that
-belong to other users haven't been tested.
+- **That the disk ends up as the plan says,** with one whole copy for each desk. That takes the
+  locks, the syncs, the search of the trays and a letter's id. Simulations try kills, power cuts,
+  disk errors and races, while recipients delete their mail and the rules change. They also stall
+  `deliver`, `post` and `resend` before each file operation, while others move the letter. Scripts
+  race and kill real deliverers, and send one letter to 66,000 desks.
+- **Reading the rules file,** keeping its versions, and finding today's date.
+- **The text** of receipts and messages.
+- **That each route is a shortest one,** and that a loop's report names just that loop. Both are
+  compared with a slow model, on up to 40 names.
+- **Refusing a scan** that's still being written or changes as it's copied.
+- **The modes** of folders and copies. Desks that belong to other users haven't been tested.
