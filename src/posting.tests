@@ -1,5 +1,5 @@
 // Posting, while the scanner misbehaves or the machine fails.
-import server/scenarios { power_loss, read_file, wait, write_file }
+import server/scenarios { main_host, power_loss, read_file, start_command, wait, write_file }
 import ./scene { bill, mailroom, names_in, post_bill, refusal, stall, succeed, with_office }
 
 test "a scan that changes as it's copied is refused, and is never posted torn" with scenarios {
@@ -47,5 +47,36 @@ test "a repeated post that succeeds outlasts a power cut, however the first ende
     id = second.stdout.trim()
     expect succeed("deliver") == "{id} delivered to 1 desk\n"
     expect read_file("office/desks/ann/{id}-bill.pdf") == bill
+  })
+}
+
+test "a scan that's still being written is refused, even through a link" with scenarios {
+  with_office(() => {
+    result = main_host().run_function(() => {
+      file_details.make_symlink("page.pdf", "latest.pdf")
+      page = io.create_new("page.pdf", none)
+      page.add("Please")
+      refused = mailroom("post latest.pdf ann")
+      page.add(" pay 100.")
+      refused
+    })
+
+    expect result == refusal(`"./latest.pdf" is still open for writing`)
+    expect names_in("spool").is_empty()
+  })
+}
+
+test "a scan that's written over while its post waits for another is refused" with scenarios {
+  with_office(() => {
+    poster = main_host().run_function(() => {
+      _intake = io.lock("office/drafts/")
+      waiting = start_command("office post bill.pdf ann")
+      wait(1s)
+      write_file("bill.pdf", "For Bob's eyes only.")
+      waiting
+    })
+
+    expect poster.wait_for_exit(10s) == 1 and names_in("spool").is_empty()
+    expect poster.stderr() == "mailroom: \"./bill.pdf\": it has changed since it was read\n"
   })
 }
