@@ -80,3 +80,58 @@ test "a scan that's written over while its post waits for another is refused" wi
     expect poster.stderr() == "mailroom: \"./bill.pdf\": it has changed since it was read\n"
   })
 }
+
+// Returns each way of naming bill.pdf in turn.
+fn each_name_of_bill() -> Text {
+  main_host().run_function(() => {
+    file_details.make_symlink("bill.pdf", "latest.pdf")
+    file_details.make_symlink("latest.pdf", "newest.pdf")
+  })
+
+  each("bill.pdf", "latest.pdf", "newest.pdf")
+}
+
+test "whenever the scanner starts on the next page, only a finished page is posted" with scenarios {
+  with_office(() => {
+    name = each_name_of_bill()
+    (result, was_rewritten) = stall("post {name} ann", () => main_host().run_function(() => {
+      page = io.open_to_write("bill.pdf")
+      page.resize(0)
+      page.add("Half")
+      wait(20s)  // The stall ends in this time, and so does the post.
+      page.add(" and half.")
+      true
+    }))
+
+    if result.exit_code == 0 {
+      id = result.stdout.trim()
+      expect read_file("office/spool/{id}/{id}-{name}") == bill
+    } else {
+      expect was_rewritten == true and names_in("spool").is_empty()
+      expect result == refusal(`"./` + name + `" is still open for writing`)
+        or result == refusal(`"./` + name + `": it has changed since it was read`)
+    }
+  })
+}
+
+type NameFate = kept | moved | replaced
+
+test "a scan that stays open is refused, whatever becomes of its name" with scenarios {
+  with_office(() => {
+    name = each_name_of_bill()
+    main_host().run_function(() => {
+      _page = io.open_to_write("bill.pdf")
+      poster = start_command("office post {name} ann")
+      wait(1s)
+      match each(NameFate.all) {
+        :kept => {}
+        :moved => io.rename("bill.pdf", "moved.pdf")
+        :replaced => io.save("bill.pdf", "Another page.")
+      }
+
+      expect poster.wait_for_exit(10s) == 1
+    })
+
+    expect names_in("spool").is_empty()
+  })
+}
