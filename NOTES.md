@@ -25,8 +25,10 @@
 - A letter's rules and day are fixed when a deliverer saves its plan, and not when it's posted.
 - The same scan, under the same file name and to the same addresses, is one letter, for as long as
   its folder is kept in `delivered/` or `returned/`. Any difference makes another letter.
-- `post` refuses a scan that stays open for writing for two seconds, or that changes as it's copied.
-  It also refuses an address that can't be a name. One that's only unknown returns the letter.
+- `post` refuses a scan that stays open for writing for two seconds, where it can tell, even if it's
+  named through a link. It refuses one that's moved or replaced during that wait, and one that
+  changes between then and the end of the copy, as while `post` waits its turn behind another.
+- `post` refuses an address that can't be a name. One that's only unknown returns the letter.
 - On a desk, a scan's name keeps its last 230 bytes, and control characters become `_`.
 - Rules that define a name twice, or use one that they don't define, are refused whole. Loops and
   empty groups are accepted.

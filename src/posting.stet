@@ -3,10 +3,10 @@ import codec
 import file_details
 import io
 import sha256
-import tasks
 import ./letters { Letter }
 import ./office { Office, Tray, private_mode, scan_mode }
 import ./rules { Name }
+import ./scans { Scan }
 
 // There's one draft, which belongs to whoever has the intake locked.
 const draft_path = "drafts/letter"
@@ -18,12 +18,6 @@ const max_kept_name_bytes = 230
 // `found_in` is where the letter already was, if it had been posted before.
 pub data Posted { id: Text, found_in: Tray? }
 
-pub data StillBeingWritten { name: Text }
-
-pub StillBeingWritten is Shown {
-  fn text(self) -> LogLine { "{@name} is still open for writing" }
-}
-
 // A letter's id is a hash of all that's posted. So a scanner that can't tell whether its post went
 // through can repeat it, and nobody gets the letter twice.
 pub fn post(office: Office, scan_path: Path, scan_name: Str, addresses: [Name]) -> Posted {
@@ -32,9 +26,7 @@ pub fn post(office: Office, scan_path: Path, scan_name: Str, addresses: [Name]) 
     last Office.find(_, id) returned none and to == Tray.spool.path_of(id)
   }
 
-  scan = file_details.open_regular_file(scan_path)
-  if not wait_until_closed(scan_path) { fail StillBeingWritten { name: scan.name } }
-
+  scan = Scan.open(scan_path)
   _intake = office.lock_intake()
   office.top.remove_tree(draft_path)
   office.top.make_folders(draft_path, private_mode)
@@ -88,24 +80,13 @@ pub fn resend(office: Office, id: Str, addresses: [Name]) {
   office.move_letter(id, Tray.returned, Tray.spool)
 }
 
-// A scan that's just been closed can stay open a little longer, in a child that the scanner's
-// software forked meanwhile. This gives that two seconds.
-fn wait_until_closed(scan_path: Path) -> Bool {
-  for _ in 0..100 {
-    if io.is_open_for_writing(scan_path) != true { return true }
-    if tasks.sleep(20ms) is not :woke { break }
-  }
-
-  false
-}
-
 // The scan is copied and not linked, since a scanner may write its next page over the same file.
-fn copy_scan(scan: io.File, draft: io.Folder, edit hash: sha256.Sha256) {
+fn copy_scan(scan: Scan, draft: io.Folder, edit hash: sha256.Sha256) {
   copied = draft.create_new(unnamed_scan, none)
-  scan.fail_if_changed(() => scan.read_with(piece => {
+  scan.read_with(piece => {
     hash.add(piece)
     copied.add(piece)
-  }))
+  })
 
   file_details.set_metadata(copied, mode: scan_mode)
   copied.sync()

@@ -56,7 +56,7 @@ test "a scan that's still being written is refused, even through a link" with sc
       file_details.make_symlink("page.pdf", "latest.pdf")
       page = io.create_new("page.pdf", none)
       page.add("Please")
-      refused = mailroom("post latest.pdf ann")
+      refused = mailroom("post ./latest.pdf ann")
       page.add(" pay 100.")
       refused
     })
@@ -94,7 +94,7 @@ fn each_name_of_bill() -> Text {
 test "whenever the scanner starts on the next page, only a finished page is posted" with scenarios {
   with_office(() => {
     name = each_name_of_bill()
-    (result, was_rewritten) = stall("post {name} ann", () => main_host().run_function(() => {
+    (result, was_rewritten) = stall("post ./{name} ann", () => main_host().run_function(() => {
       page = io.open_to_write("bill.pdf")
       page.resize(0)
       page.add("Half")

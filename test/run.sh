@@ -46,10 +46,17 @@ expect_equal "$(cat office/desks/bob/"$id"-*.pdf)" odd
 # Only a whole, ordinary file is a scan.
 exec 3> unfinished.pdf
 expect_refusal 'still open for writing' mailroom post unfinished.pdf ann
+ln -s unfinished.pdf latest.pdf
+expect_refusal 'still open for writing' mailroom post latest.pdf ann
 exec 3>&-
 mkfifo pipe
 expect_refusal 'pipe' mailroom post pipe ann
 expect_equal "$(ls office/spool)" ''
+
+# A finished scan may be named through a link, or be given as standard input.
+echo finished > unfinished.pdf
+mailroom post latest.pdf ann > /dev/null
+mailroom post /dev/stdin ann < unfinished.pdf > /dev/null
 
 # A child of the scanner may hold the file open for a moment after the scanner has closed it.
 exec 3> just-closed.pdf

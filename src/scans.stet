@@ -1,0 +1,55 @@
+// A scanner's file, which can be read only as the scanner left it when it closed it.
+import file_details
+import io
+import system
+import tasks
+
+// `closed_as` is how the file looked at a moment when nobody was known to have it open for writing.
+pub type Scan { file: io.File, closed_as: io.Stat }
+
+pub data StillBeingWritten { name: Text }
+
+pub StillBeingWritten is Shown {
+  fn text(self) -> LogLine { "{@name} is still open for writing" }
+}
+
+// A scan that's just been closed can stay open a little longer, in a child that the scanner's
+// software forked meanwhile. This gives that two seconds.
+pub fn Scan.open(path: Path) -> Scan {
+  file = file_details.open_regular_file(path)
+  name = own_name(path)
+  for _ in 0..100 {
+    before = file.stat()
+    is_open = io.is_open_for_writing(name) == true
+
+    // That answer is about whichever file has the name now.
+    after = io.stat(name) else fail file.error(:changed)
+    if not after.is_same_file(before) { fail file.error(:changed) }
+    if not is_open and after == before { return Scan { file, closed_as: before } }
+    if tasks.sleep(20ms) is not :woke { break }
+  }
+
+  fail StillBeingWritten { name: file.name }
+}
+
+// Passes the scan on in pieces. They're only a whole scan if this succeeds.
+pub fn Scan.read_with(self, add: fn([u8]) fails io.Error) {
+  @file.read_with(add) catch e {
+    @check_unchanged()  // Reading a file that has shrunk only says that it's busy.
+    fail e
+  }
+
+  @check_unchanged()
+}
+
+fn Scan.check_unchanged(self) {
+  if @file.stat() != @closed_as { fail @file.error(:changed) }
+}
+
+// Asking whether a link is open for writing says nothing of the file that it leads to.
+fn own_name(path: Path) -> Path {
+  // The limits in package.stet allow the target of a link on the command line, except for these.
+  is_inherited = path.display() == "/dev/stdin" or path.display().starts_with("/dev/fd/")
+  is_link = file_details.metadata(path, false)?.kind is some(:link)
+  if is_link and not is_inherited { system.any_path(io.real_path(path)) } else { path }
+}
