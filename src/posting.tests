@@ -135,3 +135,15 @@ test "a scan that stays open is refused, whatever becomes of its name" with scen
     expect names_in("spool").is_empty()
   })
 }
+
+test "a scan that's too large for the disk doesn't hold up the letters that wait" with scenarios {
+  with_office(() => {
+    id = post_bill("ann")
+    write_file("catalog.pdf", "1".repeat(600_000))
+    main_host().edit_disk(disk => { disk.free_bytes = 100_000 })
+
+    refused = mailroom("post catalog.pdf ann")
+    expect refused.exit_code == 1 and refused.stderr.contains("the disk is full")
+    expect succeed("deliver") == "{id} delivered to 1 desk\n"
+  })
+}
