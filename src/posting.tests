@@ -147,3 +147,20 @@ test "a scan that's too large for the disk doesn't hold up the letters that wait
     expect succeed("deliver") == "{id} delivered to 1 desk\n"
   })
 }
+
+const max_disk_calls = 150
+
+test "whichever call to the disk fails, a post leaves no draft behind" with scenarios {
+  with_office(() => {
+    is_repeat = each(false, true)
+    if is_repeat { _ = post_bill("ann") }
+
+    calls_that_work = each(0..=max_disk_calls)
+    main_host().edit_disk(disk => { disk.failing_calls = [calls_that_work] })
+    _ = mailroom("post bill.pdf ann")
+    unused = main_host().edit_disk(disk => replace(edit disk.failing_calls, []))
+
+    if calls_that_work == max_disk_calls { expect not unused.is_empty() }  // So none was left out.
+    expect names_in("drafts").is_empty()
+  })
+}
