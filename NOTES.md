@@ -29,6 +29,7 @@
   named through a link. It refuses one that's moved or replaced during that wait, and one that
   changes between then and the end of the copy, as while `post` waits its turn behind another.
 - `post` refuses an address that can't be a name. One that's only unknown returns the letter.
+- A `post` that fails removes its draft. One that's killed leaves it until the next `post`.
 - On a desk, a scan's name keeps its last 230 bytes, and control characters become `_`.
 - Rules that define a name twice, or use one that they don't define, are refused whole. Loops and
   empty groups are accepted.

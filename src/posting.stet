@@ -28,7 +28,16 @@ pub fn post(office: Office, scan_path: Path, scan_name: Str, addresses: [Name]) 
 
   scan = Scan.open(scan_path)
   _intake = office.lock_intake()
-  office.top.remove_tree(draft_path)
+  post_by_draft(office, scan, scan_name, addresses) catch e {
+    // A draft that filled the disk would stop all deliveries. `e` is the failure to report.
+    office.top.remove_tree(draft_path) catch _ {}
+    fail e
+  }
+}
+
+// Call this with the intake locked.
+fn post_by_draft(office: Office, scan: Scan, scan_name: Str, addresses: [Name]) -> Posted {
+  office.top.remove_tree(draft_path)  // A post that was killed may have left one.
   office.top.make_folders(draft_path, private_mode)
   draft = office.top.subfolder(draft_path)
 
