@@ -338,3 +338,19 @@ test "a watching deliverer reports a blocked desk once, and keeps trying it" wit
     deliverer.signal(:kill)
   })
 }
+
+fn make_desk(person: Str, mode: Int) {
+  main_host().run_function(() => {
+    io.make_folders("office/desks/{person}")
+    file_details.chmod("office/desks/{person}", mode)
+  })
+}
+
+test "a desk that isn't writable is named as the trouble" with scenarios {
+  with_office(() => {
+    id = post_bill("ann")
+    make_desk("ann", 0o550)
+    expect mailroom("deliver")
+      == refusal("{id} stays in the spool: \"office/desks/ann/{id}-bill.pdf\": access is denied")
+  })
+}
