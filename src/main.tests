@@ -354,3 +354,23 @@ test "a desk that isn't writable is named as the trouble" with scenarios {
       == refusal("{id} stays in the spool: \"office/desks/ann/{id}-bill.pdf\": access is denied")
   })
 }
+
+type DeskFault = read_only | closed | file | link | name_taken
+
+test "whatever is wrong with a desk, the message points there, and its copy waits" with scenarios {
+  with_office(() => {
+    id = post_bill("sales")
+    match each(DeskFault.all) {
+      :read_only => make_desk("ann", 0o550)
+      :closed => make_desk("ann", 0o000)
+      :file => write_file("office/desks/ann", "not a folder")
+      :link => main_host().run_function(() => file_details.make_symlink("bob", "office/desks/ann"))
+      :name_taken => write_file("office/desks/ann/{id}-bill.pdf", "Ann's own file")
+    }
+
+    result = mailroom("deliver")
+    expect result.exit_code == 1 and result.stderr.lines().size == 1
+    expect result.stderr.starts_with("mailroom: {id} stays in the spool: \"office/desks/ann")
+    expect names_in("spool/{id}/copies") == ["ann"] and names_in("desks/bob").size == 1
+  })
+}
