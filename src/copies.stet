@@ -142,7 +142,10 @@ fn move_to_desk(office: Office, letter: io.Folder, file_name: Str, person: Name)
   (from, to) = (copy_for(person), "{desk_of(person)}/{file_name}")
   letter.rename_new(from, to, durable: false, into: office.top) catch e {
     // On a disk with no journal, a power cut can leave a renamed file with both of its names.
-    if not (e.reason is :exists and is_same_file(letter.stat(from), office.top.stat(to))) { fail e }
+    if not (e.reason is :exists and is_same_file(letter.stat(from), office.top.stat(to))) {
+      fail office.top.error(to, e.reason)  // `e` may name the copy, which mustn't be tidied away.
+    }
+
     office.top.sync(desk_of(person))
     letter.remove(from)
   }
