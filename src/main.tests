@@ -374,3 +374,25 @@ test "whatever is wrong with a desk, the message points there, and its copy wait
     expect names_in("spool/{id}/copies") == ["ann"] and names_in("desks/bob").size == 1
   })
 }
+
+// Holds a letter in the spool as another deliverer would, for long enough that each watcher sees
+// it.
+fn hold_letter(id: Str) {
+  main_host().run_function(() => {
+    _held = io.Folder.open_to_edit("office").subfolder("spool/{id}").lock()
+    wait(6s)
+  })
+}
+
+test "a trouble isn't reported again because another deliverer tried the letter" with scenarios {
+  with_office(() => {
+    id = post_bill("ann")
+    write_file("office/desks/ann", "not a folder")
+    deliverer = start_command("office deliver --watch")
+    wait(1s)
+    hold_letter(id)
+    wait(6s)
+    expect deliverer.stderr().lines().size == 1
+    deliverer.signal(:kill)
+  })
+}
