@@ -396,3 +396,32 @@ test "a trouble isn't reported again because another deliverer tried the letter"
     deliverer.signal(:kill)
   })
 }
+
+type Happening = letter_for_ann | letter_for_bob | hold(u8) | quiet
+type Happenings = List<Happening> where it.size <= 8
+
+test "a watcher reports each trouble once, whatever goes on" (happenings: Happenings)
+    with scenarios {
+  with_office(() => {
+    write_file("office/desks/ann", "not a folder")
+    var held_up: List<Text> = [post_bill("ann")]
+    deliverer = start_command("office deliver --watch")
+    for at, happening in happenings {
+      write_file("bill.pdf", "Letter {at}")
+      match happening {
+        :letter_for_ann => held_up.push(post_bill("ann"))
+        :letter_for_bob => _ = post_bill("bob")
+        :hold(choice) => hold_letter(held_up[Int(choice) % held_up.size])
+        :quiet => wait(6s)
+      }
+    }
+
+    wait(6s)
+    expect deliverer.stderr().lines().map(line => copy line).sorted()
+      == held_up.sorted().map(id => {
+        "mailroom: {id} stays in the spool: \"office/desks/ann\": it isn't a folder"
+      })
+
+    deliverer.signal(:kill)
+  })
+}
