@@ -1,5 +1,6 @@
 // What the office's two locks are for. In each test one command stalls at any point, while others
 // move its letter from tray to tray.
+import file_details
 import tasks
 import server/scenarios { main_host, write_file }
 import ./scene { holders, mailroom, names_in, post_bill, stall, succeed, unlink, with_office }
@@ -108,5 +109,33 @@ test "a resend waits for whoever still holds the returned letter" with scenarios
 
     _ = succeed("deliver")
     expect holders() == if resent == true { "ann" } else { "" }
+  })
+}
+
+// Makes a new office under this umask, with a letter in each tray, and returns its folders' modes.
+fn modes_under(umask: Int) -> List<(Text, Int)> {
+  main_host().edit_disk(disk => { disk.default_umask = umask })
+  main_host().run_function(() => io.remove_tree("office"))
+  _ = succeed("rules company")
+  _ = post_bill("ann")
+  _ = post_bill("bob nobody")
+  _ = succeed("deliver")
+  _ = post_bill("sales")
+
+  main_host().run_function(() => {
+    top = io.Folder.open_to_read("office")
+    below = top.walk("", _ => true).filter(entry => entry.stat.kind is :folder)
+    paths = ["office"] + below.map(entry => "office/{entry.name}")
+    here = io.Folder.open_to_read(".")
+    paths.map(
+      path => (copy path, file_details.metadata_in(here, path)?.mode else panic("it's there"))
+    )
+  })
+}
+
+test "with no umask, other users can reach their desks, but can't make or swap one" with scenarios {
+  with_office(() => {
+    modes = modes_under(0)
+    expect modes.has(("office", 0o775)) and modes.has(("office/desks", 0o775))
   })
 }
