@@ -139,3 +139,13 @@ test "with no umask, other users can reach their desks, but can't make or swap o
     expect modes.has(("office", 0o775)) and modes.has(("office/desks", 0o775))
   })
 }
+
+test "under any umask, other users may change no folder, and see into no desk or tray"
+    with scenarios {
+  with_office(() => {
+    for (path, mode) in modes_under(each(0..=0o077)) {
+      forbidden = if path is "office" | "office/desks" { 0o002 } else { 0o007 }
+      expect (path, mode & forbidden) == (path, 0)
+    }
+  })
+}
