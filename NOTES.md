@@ -22,6 +22,9 @@
 7. A delivery never replaces a file in a mail folder, and never shows part of a letter there.
 
 ## Other rules
+- Other users can't write to a new office's folder or to `desks/`, whatever the umask. A folder that's
+  there already keeps its mode. If the office's parent is missing, the umask alone decides for both
+  the office's folder and the new ones above it.
 - A letter's rules and day are fixed when a deliverer saves its plan, and not when it's posted.
 - The same scan, under the same file name and to the same addresses, is one letter, for as long as
   its folder is kept in `delivered/` or `returned/`. Any difference makes another letter.

@@ -1,8 +1,12 @@
 // The folder that holds an office's rules, letters and desks. README.md shows its layout.
+import file_details
 import io
 
 // Other users can't read anyone's mail until they're given their own desk.
 pub const private_mode = 0o770
+
+// Other users may pass through the folders above their desk, but not make or swap anything there.
+const passage_mode = 0o775
 
 // All the copies are one file, so no recipient may write to it. Their folders decide who can read.
 pub const scan_mode = 0o444
@@ -25,10 +29,17 @@ pub NotAnOffice is Shown {
 
 // Opens an office, and makes whatever it lacks.
 pub fn Office.create(path: Path) -> Office {
+  if not io.exists(path) {
+    // If the folders above it are missing too, all of them are left to the umask.
+    file_details.make_folder(path, passage_mode) catch e {
+      if e.reason is not :exists | :missing { fail e }
+    }
+  }
+
   top = io.Folder.open_or_create(path)
   top.make_folders("rules", private_mode)
   top.make_folders("drafts", private_mode)
-  top.make_folders("desks")
+  top.make_folders("desks", passage_mode)
   for tray in Tray.all { top.make_folders(tray.name, private_mode) }
   Office { top }
 }

@@ -2,7 +2,7 @@
 // move its letter from tray to tray.
 import file_details
 import tasks
-import server/scenarios { main_host, write_file }
+import server/scenarios { main_host, run_command, write_file }
 import ./scene { holders, mailroom, names_in, post_bill, stall, succeed, unlink, with_office }
 
 test "a stalled deliverer doesn't mistake a new letter for the one that it opened" with scenarios {
@@ -147,5 +147,13 @@ test "under any umask, other users may change no folder, and see into no desk or
       forbidden = if path is "office" | "office/desks" { 0o002 } else { 0o007 }
       expect (path, mode & forbidden) == (path, 0)
     }
+  })
+}
+
+test "an office can be set up in a folder that's there, or below one that isn't" with scenarios {
+  with_office(() => {
+    path = each(".", "new/", "branches/north")
+    expect run_command("{path} rules company").exit_code == 0
+    expect run_command("{path} route ann").stdout == "ann\n"
   })
 }

@@ -75,4 +75,5 @@ wait
   "$PROGRAM" open post just-closed.pdf bob
 ) > /dev/null
 expect_equal "$(find open -mindepth 1 -type d -perm /o=rwx)" open/desks
+expect_equal "$(stat -c '%a' open open/desks | uniq)" 775
 expect_equal "$(stat -c '%a' open/desks/ann open/desks/bob | uniq)" 770
