@@ -31,6 +31,22 @@ pub fn prepare(letter: io.Folder, file_name: Str, people: [Name]) {
     any person in people { link == copy_for(person) }
   }
 
+  // Each is made from the scan, or from another of them.
+  claim before file_details.make_hard_link_in(_, from, _) {
+    is_scan_or_copy(from, file_name, people)
+  }
+
+  claim before io.Folder.copy_file(_, from, _, _) { is_scan_or_copy(from, file_name, people) }
+
+  claim never uses files except [
+    file_details.make_hard_link_in,
+    file_details.set_metadata,
+    io.Folder.copy_file,
+    io.Folder.make_folders,
+    io.Folder.remove_tree,
+    io.Folder.sync,
+  ]
+
   letter.remove_tree(waiting, durable: false)
   letter.make_folders(waiting, private_mode)
 
@@ -47,6 +63,10 @@ pub fn prepare(letter: io.Folder, file_name: Str, people: [Name]) {
   }
 
   letter.sync(waiting)
+}
+
+spec fn is_scan_or_copy(path: Str, file_name: Str, people: [Name]) -> Bool {
+  path == file_name or any person in people { path == copy_for(person) }
 }
 
 spec fn was_gone(person: Name) -> Bool {
@@ -85,6 +105,9 @@ pub fn hand_over(
   claim before io.Folder.remove(_, path, _) {
     path == "copies" or any person in people { path == "copies/{person}" }
   }
+
+  // It looks for the copies in the letter's own folder.
+  claim before io.Folder.exists(folder, _) { folder.name == letter.name }
 
   // If it reports no failure, every copy that was still waiting has been moved.
   claim if succeeds and result.is_empty() {

@@ -7,6 +7,7 @@ import ./editions { Edition }
 import ./letters { Letter, Plan }
 import ./office { Office, Tray }
 import ./receipts
+import ./rules { Name }
 
 const receipt_name = "receipt.txt"
 
@@ -93,6 +94,29 @@ pub fn Deliverer.deliver(edit self, id: Str) -> Outcome {
   // A letter doesn't leave the spool while a desk has refused its copy.
   claim before Office.move_letter(_, _, _, _) {
     last copies.hand_over returned refused and refused.is_empty()
+  }
+
+  // Apart from handing over, it can't touch a desk. It saves only the record and the receipt, and
+  // removes only the waiting copies and the scan.
+  claim never uses files except [
+    files.read,
+    Office.claim_letter,
+    Office.move_letter,
+    copies.prepare,
+    copies.hand_over,
+    io.Folder.save,
+    io.Folder.remove,
+    io.Folder.sync,
+  ]
+
+  claim before io.Folder.save(_, name, _, _, _) { name == "letter.json" or name == receipt_name }
+  claim before io.Folder.remove_tree(_, path, _) { path == "copies" }
+  claim before io.Folder.remove(_, path, _) {
+    path == "copies"
+      or (any person: Name { path == "copies/{person}" })
+      or (copies.hand_over returned _
+        and last Letter.load returned found
+        and path == found.file_name)
   }
 
   // The scan is thrown away only if the saved plan doesn't return it.

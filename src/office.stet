@@ -81,5 +81,12 @@ pub fn Office.claim_letter(self, tray: Tray, id: Str, wait: Duration) -> Claim? 
 }
 
 pub fn Office.move_letter(self, id: Str, from: Tray, to: Tray) {
+  // It renames that letter's folder between those trays, durably, and does nothing else.
+  claim never uses files except [io.Folder.rename_new]
+  claim if succeeds { io.Folder.rename_new returned _ }
+  claim before io.Folder.rename_new(_, source, target, durable, _) {
+    source == "{from.name}/{id}" and target == "{to.name}/{id}" and durable
+  }
+
   @top.rename_new(from.path_of(id), to.path_of(id))
 }
