@@ -9,6 +9,17 @@
 - **May the mailroom user's group read the desks?** Here it may, as far as the umask allows, so that
   the mailroom can still deliver to a desk that's been given to its owner. If that user's group is
   one that everybody is in, everybody can read the mail.
+- **What should `post` do when it can't tell whether a scan is finished?** That's so if the scan
+  belongs to another user, or is given as `/dev/stdin`. Here it's posted unless it changes meanwhile,
+  so a scanner that pauses can get half a letter delivered. The alternative is to refuse such scans,
+  or to wait until they've been unchanged for a set time.
+- **Should a resend that reaches nobody new keep the scan?** If an absent person's mail is now
+  forwarded to someone who had the letter on its first trip, here it's "delivered to 0 desks" and
+  the mailroom's scan is removed, even if that person has deleted their copy. The alternative is to
+  return it again, or to keep scans in `delivered/`.
+- **Should a held-up letter have a receipt?** Here, while one desk refuses its copy, the letter has
+  none for this trip, its dead ends aren't reported, and it can't be withdrawn or readdressed. The
+  alternative is to report the dead ends at once, or to return the letter after some time.
 
 ## Rules that must always hold
 1. Nobody gets a letter twice: not through several groups, not from racing deliverers, and not

@@ -79,7 +79,12 @@ copy and uses it up in one step. So whoever resumes the letter just moves the li
 That takes **one local, journaling file system** for the whole office, such as ext4 or XFS. Run all
 the commands as one user. Desks are made when they're first needed. They and the trays are closed to
 other users, except those in the mailroom user's own group, so don't share that group. To give
-someone their desk, make them its owner, and keep it writable for the mailroom's user.
+someone their desk, make them its owner, and keep it writable for the mailroom's user, as with
+`chown ann desks/ann; chmod 770 desks/ann`. **Don't use `chown -R`.** The copies of a letter are one
+file, so that would let them rewrite other people's mail.
+
+Linux only says whether a scan is still being written to the file's owner, or to root. If the scanner
+writes as another user, or the scan is given as `/dev/stdin`, post it only once it's finished.
 
 ## What's proved
 **Who gets a letter**
@@ -98,16 +103,19 @@ someone their desk, make them its owner, and keep it writable for the mailroom's
 **What a deliverer does with the plan**
 - It reads the rules and makes copies only for a letter that it found with no plan. It routes that
   letter once, and saves the plan, which reads back the same, before any copy goes out.
-- It makes copies for just the people in the saved plan, and hands over to just those. It does that
-  by renaming each one's copy onto their own desk, and never replaces or removes a file there.
+- It makes copies of the scan for just the people in the saved plan, and hands over to just those. It
+  does that by renaming each one's copy onto their own desk, and never replaces or removes a file
+  there.
 - A letter leaves the spool only after every copy that was still waiting has been moved, or found on
   its desk already, and a receipt has been made from the saved plan and saved. It goes to the tray
-  that this plan chooses. After handing over, its scan is removed only if that's `delivered/`.
+  that this plan chooses. Its scan is removed only after handing over, and only if that's
+  `delivered/`.
 - `post` adds a letter only if its search of the trays didn't find that id.
 
 **Where the proofs stop.** They begin with the rules as they were parsed, and end at the calls that
-one command makes to the file system. They assume the claims of Stet's libraries, and don't rule out
-a panic. Two things are checked at run time: that a name is safe as a folder's name, and that a
+one command makes to the file system. They cover the names in those calls, but for most calls not
+which open folder a name is looked up in. They assume the claims of Stet's libraries, and don't rule
+out a panic. Two things are checked at run time: that a name is safe as a folder's name, and that a
 version of the rules still matches its hash when it's loaded.
 
 ## What's only tested
@@ -120,5 +128,7 @@ version of the rules still matches its hash when it's loaded.
 - **The text** of receipts and messages.
 - **That each route is a shortest one,** and that a loop's report names just that loop. Both are
   compared with a slow model, on up to 40 names.
-- **Refusing a scan** that's still being written or changes as it's copied.
-- **The modes** of folders and copies. Desks that belong to other users haven't been tested.
+- **Refusing a scan** that's still being written or changes before it's copied whole, and clearing
+  away the draft of a post that fails.
+- **The addresses** that `post` and `resend` give a letter.
+- **The modes** of folders and copies. No test has a desk that belongs to another user.
