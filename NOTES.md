@@ -1,14 +1,6 @@
 # Notes
 
 ## Open questions
-- **Should a letter come back when only part of its address is unresolvable?** The spec doesn't
-  say. Here everyone who can be reached gets a copy, and the letter also returns to the mailroom,
-  so that two absent colleagues neither hold up a whole department nor silently miss their mail.
-- **Which version of the rules does a resent letter follow?** Here a resend is a new trip, under
-  the rules of that moment, since mending the rules is the usual reason for it.
-- **May the mailroom user's group read the desks?** Here it may, as far as the umask allows, so that
-  the mailroom can still deliver to a desk that's been given to its owner. If that user's group is
-  one that everybody is in, everybody can read the mail.
 - **What should `post` do when it can't tell whether a scan is finished?** That's so if the scan
   belongs to another user, or is given as `/dev/stdin`. Here it's posted unless it changes meanwhile,
   so a scanner that pauses can get half a letter delivered. The alternative is to refuse such scans,
@@ -26,7 +18,7 @@
    after a restart, even if they've already moved or deleted their copy.
 2. No posted letter is lost. It reaches every desk that the rules lead to, or it waits in the spool.
 3. Nobody gets a letter that the rules don't lead to them.
-4. A letter follows one version of the rules, as of one day, from start to finish.
+4. Each trip of a letter follows one version of the rules, as of one day, from start to finish.
 5. A loop with no real recipient, or any other dead end, is reported, and the letter returns to the
    mailroom.
 6. Every finished letter has a receipt, which shows a true route to each desk that got it.
@@ -36,7 +28,11 @@
 - Other users can't write to a new office's folder or to `desks/`, whatever the umask. A folder that's
   there already keeps its mode. If the office's parent is missing, the umask alone decides for both
   the office's folder and the new ones above it.
+- The mailroom user's group may read the desks, as far as the umask allows, so that the mailroom can
+  still deliver to a desk that's been given to its owner.
 - A letter's rules and day are fixed when a deliverer saves its plan, and not when it's posted.
+- A resend is a new trip, under the rules of that moment.
+- A letter that's partly unresolvable goes to everyone who can be reached, and also returns.
 - The same scan, under the same file name and to the same addresses, is one letter, for as long as
   its folder is kept in `delivered/` or `returned/`. Any difference makes another letter.
 - `post` refuses a scan that stays open for writing for two seconds, where it can tell, even if it's
