@@ -164,3 +164,28 @@ test "whichever call to the disk fails, a post leaves no draft behind" with scen
     expect names_in("drafts").is_empty()
   })
 }
+
+// Linux only tells a file's owner, or root, whether it's open. So from here on, the mailroom's user
+// can't tell that of the bill.
+fn give_bill_to_scanner() {
+  main_host().run_function(() => file_details.chown("bill.pdf", 2000, none))
+  main_host().edit_disk(disk => { disk.user = 1000 })
+}
+
+test "another user's scan isn't posted while its scanner pauses between pages" with scenarios {
+  with_office(() => {
+    give_bill_to_scanner()
+    poster = main_host().run_function(() => {
+      scan = io.open_to_write("bill.pdf")
+      scan.add("Page one.")
+      started = start_command("office post bill.pdf ann")
+      wait(1s)
+      scan.add("Page two.")
+      started
+    })
+
+    expect poster.wait_for_exit(10s) == 1
+    expect poster.stderr() == "mailroom: \"./bill.pdf\": it has changed since it was read\n"
+    expect names_in("spool").is_empty() and names_in("drafts").is_empty()
+  })
+}

@@ -53,6 +53,16 @@ mkfifo pipe
 expect_refusal 'pipe' mailroom post pipe ann
 expect_equal "$(ls office/spool)" ''
 
+# Linux can't say whether standard input is still open. This scanner pauses a second after each page.
+echo page > half.txt
+until [ -e answered ]; do sleep 1; echo page; done >> half.txt &
+(
+  trap 'touch answered' EXIT
+  expect_refusal 'it has changed since it was read' mailroom post /dev/stdin ann < half.txt
+)
+wait
+expect_equal "$(find office/spool office/drafts -mindepth 1)" ''
+
 # A finished scan may be named through a link, or be given as standard input.
 echo finished > unfinished.pdf
 mailroom post latest.pdf ann > /dev/null
