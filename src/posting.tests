@@ -1,4 +1,6 @@
 // Posting, while the scanner misbehaves or the machine fails.
+import system
+import tasks
 import server/scenarios { main_host, power_loss, read_file, start_command, wait, write_file }
 import ./scene { bill, mailroom, names_in, post_bill, refusal, stall, succeed, with_office }
 
@@ -187,5 +189,65 @@ test "another user's scan isn't posted while its scanner pauses between pages" w
     expect poster.wait_for_exit(10s) == 1
     expect poster.stderr() == "mailroom: \"./bill.pdf\": it has changed since it was read\n"
     expect names_in("spool").is_empty() and names_in("drafts").is_empty()
+  })
+}
+
+type Pause = Int where 1 <= it <= 4900  // in milliseconds
+type Pauses = List<Pause> where it.size <= 4
+
+test "whenever a scanner pauses for under five seconds, only its whole scan is posted" (
+  pauses: Pauses,
+  delay: Pause,
+) with scenarios {
+  with_office(() => {
+    name = each_name_of_bill()
+    write_file("bill.pdf", "The first page.")
+    give_bill_to_scanner()
+    (_, result) = main_host().run_function(
+      () => tasks.all(
+        () => {
+          scan = io.open_to_write("bill.pdf")
+          for pause in pauses {
+            wait(Duration.from_ms(pause))
+            scan.add("Another page.")
+          }
+        },
+        () => {
+          wait(Duration.from_ms(delay))
+          mailroom("post ./{name} ann")
+        },
+      )
+    )
+
+    if result.exit_code == 0 {
+      id = result.stdout.trim()
+      expect read_file("office/spool/{id}/{id}-{name}") == read_file("bill.pdf")
+    } else {
+      expect pauses.sum() >= delay - 100  // The scanner was still at work.
+      expect result == refusal(`"./` + name + `": it has changed since it was read`)
+      expect names_in("spool").is_empty() and names_in("drafts").is_empty()
+    }
+  })
+}
+
+const century = 24h * 36_525
+
+test "post waits out the rest of five seconds, and only where it can't tell" with scenarios {
+  with_office(() => {
+    (age, rest) =
+      each((century, 0s), (5s, 0s), (4s, 1s), (1.5s, 3.5s), (0s, 5s), (-2s, 5s), (-century, 5s))
+
+    can_tell = each(true, false)
+    taken = main_host().run_function(() => {
+      started = Clock.now()
+      dated = system.FileTime.of(started - age)
+      file_details.set_times("bill.pdf", dated, dated)
+      if not can_tell { give_bill_to_scanner() }
+      _ = post_bill("ann")
+      Clock.now() - started
+    })
+
+    expected = if can_tell { 0s } else { rest }
+    expect expected <= taken < expected + 200ms  // The rest of a post takes about 50 ms.
   })
 }
