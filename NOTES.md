@@ -1,10 +1,6 @@
 # Notes
 
 ## Open questions
-- **What should `post` do when it can't tell whether a scan is finished?** That's so if the scan
-  belongs to another user, or is given as `/dev/stdin`. Here it's posted unless it changes meanwhile,
-  so a scanner that pauses can get half a letter delivered. The alternative is to refuse such scans,
-  or to wait until they've been unchanged for a set time.
 - **Should a resend that reaches nobody new keep the scan?** If an absent person's mail is now
   forwarded to someone who had the letter on its first trip, here it's "delivered to 0 desks" and
   the mailroom's scan is removed, even if that person has deleted their copy. The alternative is to
@@ -23,6 +19,7 @@
    mailroom.
 6. Every finished letter has a receipt, which shows a true route to each desk that got it.
 7. A delivery never replaces a file in a mail folder, and never shows part of a letter there.
+8. A scan that may still be open isn't posted within five seconds of its last change.
 
 ## Other rules
 - Other users can't write to a new office's folder or to `desks/`, whatever the umask. A folder that's
@@ -38,6 +35,9 @@
 - `post` refuses a scan that stays open for writing for two seconds, where it can tell, even if it's
   named through a link. It refuses one that's moved or replaced during that wait, and one that
   changes between then and the end of the copy, as while `post` waits its turn behind another.
+- Where `post` can't tell, a scan's age goes by its modification time. It waits five seconds at most,
+  even for one that's dated in the future, and holds up no other post meanwhile. A scan that's moved
+  or replaced in that time counts as changed.
 - `post` refuses an address that can't be a name. One that's only unknown returns the letter.
 - A `post` that fails removes its draft. One that's killed leaves it until the next `post`.
 - On a desk, a scan's name keeps its last 230 bytes, and control characters become `_`.

@@ -84,7 +84,10 @@ someone their desk, make them its owner, and keep it writable for the mailroom's
 file, so that would let them rewrite other people's mail.
 
 Linux only says whether a scan is still being written to the file's owner, or to root. If the scanner
-writes as another user, or the scan is given as `/dev/stdin`, post it only once it's finished.
+writes as another user, or the scan is given as `/dev/stdin`, `post` takes it only once it has been
+unchanged for five seconds. It waits out the rest of that time, and refuses the scan if it changes
+meanwhile. **A scanner that pauses for longer can still be caught halfway,** and so can one whose
+files are dated by a clock that's behind.
 
 ## What's proved
 **Who gets a letter**
@@ -128,7 +131,7 @@ version of the rules still matches its hash when it's loaded.
 - **The text** of receipts and messages.
 - **That each route is a shortest one,** and that a loop's report names just that loop. Both are
   compared with a slow model, on up to 40 names.
-- **Refusing a scan** that's still being written or changes before it's copied whole, and clearing
-  away the draft of a post that fails.
+- **Refusing a scan** that's still being written or changes before it's copied whole, the five
+  seconds' wait, and clearing away the draft of a post that fails.
 - **The addresses** that `post` and `resend` give a letter.
 - **The modes** of folders and copies. No test has a desk that belongs to another user.

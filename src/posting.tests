@@ -251,3 +251,27 @@ test "post waits out the rest of five seconds, and only where it can't tell" wit
     expect expected <= taken < expected + 200ms  // The rest of a post takes about 50 ms.
   })
 }
+
+test "a scan that's moved or replaced as post waits for it to age is refused" with scenarios {
+  with_office(() => {
+    give_bill_to_scanner()
+    poster = start_command("office post bill.pdf ann")
+    wait(1s)
+    main_host().run_function(() => io.rename("bill.pdf", "moved.pdf"))
+    if each(false, true) { write_file("bill.pdf", bill) }
+
+    expect poster.wait_for_exit(4.2s) == 1 and names_in("spool").is_empty()
+    expect poster.stderr() == "mailroom: \"./bill.pdf\": it has changed since it was read\n"
+  })
+}
+
+test "a post that waits for its scan to age holds up no other" with scenarios {
+  with_office(() => {
+    give_bill_to_scanner()
+    main_host().run_function(() => io.save("memo.pdf", "From the mailroom."))
+    waiting = start_command("office post bill.pdf ann")
+    wait(1s)
+    expect start_command("office post memo.pdf bob").wait_for_exit(1s) == 0
+    expect waiting.wait_for_exit(5s) == 0 and names_in("spool").size == 2
+  })
+}

@@ -4,7 +4,10 @@ import io
 import system
 import tasks
 
-// `closed_as` is how the file looked at a moment when nobody was known to have it open for writing.
+// Where Linux won't say whether a scan is open, it counts as closed once it's unchanged this long.
+const quiet_time = 5s
+
+// `closed_as` is how the file looked at a moment when it counted as closed.
 pub type Scan { file: io.File, closed_as: io.Stat }
 
 pub data StillBeingWritten { name: Text }
@@ -20,16 +23,24 @@ pub fn Scan.open(path: Path) -> Scan {
   name = own_name(path)
   for _ in 0..100 {
     before = file.stat()
-    is_open = io.is_open_for_writing(name) == true
+    is_open = io.is_open_for_writing(name)
+    if is_open is none and tasks.sleep(quiet_time_left(before)) is not :woke { break }
 
     // That answer is about whichever file has the name now.
     after = io.stat(name) else fail file.error(:changed)
     if not after.is_same_file(before) { fail file.error(:changed) }
-    if not is_open and after == before { return Scan { file, closed_as: before } }
+    if is_open != true and after == before { return Scan { file, closed_as: before } }
+    if is_open is none { fail file.error(:changed) }
     if tasks.sleep(20ms) is not :woke { break }
   }
 
   fail StillBeingWritten { name: file.name }
+}
+
+// A file that's dated in the future may have changed just now, but no later than that.
+fn quiet_time_left(stat: io.Stat) -> Duration {
+  age = Clock.now() - stat.modified.moment()
+  (quiet_time - age).clamp(0s, quiet_time)
 }
 
 // Passes the scan on in pieces. They're only a whole scan if this succeeds.
