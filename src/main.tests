@@ -425,3 +425,34 @@ test "a watcher reports each trouble once, whatever goes on" (happenings: Happen
     deliverer.signal(:kill)
   })
 }
+
+const treasurer_on_a_loop = """
+  person ann bob carl dora eve
+  department sales: ann bob
+  role treasurer: carl
+  forward carl 2000-01-01..: dora
+  forward dora 2000-01-01..: carl
+  """
+
+const treasurer_loop = "dead end: treasurer > carl: loop with no real recipient, among carl, dora"
+
+test "a blocked desk doesn't hide a loop" with scenarios {
+  with_office(() => {
+    install(treasurer_on_a_loop)
+    write_file("office/desks/eve", "not a folder")
+    id = post_bill("eve treasurer")
+    for _ in 0..2 {
+      expect mailroom("deliver") == CommandResult {
+        ..refusal("{id} stays in the spool: \"office/desks/eve\": it isn't a folder"),
+        stdout: "{id} {treasurer_loop}\n",
+      }
+
+      install("person eve\nrole treasurer: eve")  // The saved plan still has the loop.
+    }
+
+    expect not names_in("spool/{id}").has("receipt.txt")
+    unlink("office/desks/eve")
+    expect succeed("deliver")
+      == "{id} delivered to 1 desk, and returned to the mailroom\n{id} {treasurer_loop}\n"
+  })
+}
