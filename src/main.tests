@@ -357,16 +357,20 @@ test "a desk that isn't writable is named as the trouble" with scenarios {
 
 type DeskFault = read_only | closed | file | link | name_taken
 
+fn block_anns_desk(fault: DeskFault, id: Str) {
+  match fault {
+    :read_only => make_desk("ann", 0o550)
+    :closed => make_desk("ann", 0o000)
+    :file => write_file("office/desks/ann", "not a folder")
+    :link => main_host().run_function(() => file_details.make_symlink("bob", "office/desks/ann"))
+    :name_taken => write_file("office/desks/ann/{id}-bill.pdf", "Ann's own file")
+  }
+}
+
 test "whatever is wrong with a desk, the message points there, and its copy waits" with scenarios {
   with_office(() => {
     id = post_bill("sales")
-    match each(DeskFault.all) {
-      :read_only => make_desk("ann", 0o550)
-      :closed => make_desk("ann", 0o000)
-      :file => write_file("office/desks/ann", "not a folder")
-      :link => main_host().run_function(() => file_details.make_symlink("bob", "office/desks/ann"))
-      :name_taken => write_file("office/desks/ann/{id}-bill.pdf", "Ann's own file")
-    }
+    block_anns_desk(each(DeskFault.all), id)
 
     result = mailroom("deliver")
     expect result.exit_code == 1 and result.stderr.lines().size == 1
@@ -454,5 +458,82 @@ test "a blocked desk doesn't hide a loop" with scenarios {
     unlink("office/desks/eve")
     expect succeed("deliver")
       == "{id} delivered to 1 desk, and returned to the mailroom\n{id} {treasurer_loop}\n"
+  })
+}
+
+// The lines for a letter's dead ends, going by what `route` shows for its addresses.
+fn dead_end_lines(id: Str, addresses: Str) -> Text {
+  shown = mailroom("route {addresses}").stdout
+  shown.lines().filter(line => line.starts_with("dead end")).map(line => "{id} {line}\n").join("")
+}
+
+test "whatever is wrong with a desk, each run prints its letter's dead ends once" with scenarios {
+  with_office(() => {
+    addresses = "sales {each("bob", "carl")} {each("bob", "treasurer")} {each("bob", "zed")}"
+    id = post_bill(addresses)
+    block_anns_desk(each(DeskFault.all), id)
+    expected = dead_end_lines(id, addresses)
+
+    watcher = start_command("office deliver --watch")
+    wait(6s)
+    hold_letter(id)
+    wait(6s)
+    watcher.signal(:kill)
+    expect watcher.stdout() == expected
+
+    result = mailroom("deliver")
+    expect (result.exit_code, result.stdout) == (1, expected)
+  })
+}
+
+const max_disk_calls = 400
+
+test "whichever call to the disk fails once a copy is out, the dead ends are printed"
+    with scenarios {
+  with_office(() => {
+    id = post_bill("ann carl")
+    expected = dead_end_lines(id, "ann carl")
+    calls_that_work = each(0..=max_disk_calls)
+    main_host().edit_disk(disk => { disk.failing_calls = [calls_that_work] })
+    result = mailroom("deliver")
+    unused = main_host().edit_disk(disk => replace(edit disk.failing_calls, []))
+
+    if calls_that_work == max_disk_calls { expect not unused.is_empty() }  // So none was left out.
+    if result.exit_code == 0 {
+      expect result.stdout == "{id} delivered to 1 desk, and returned to the mailroom\n{expected}"
+    } else if holders() == "ann" {
+      expect (result.exit_code, result.stdout) == (1, expected)
+    }
+  })
+}
+
+test "a watcher prints a letter's dead ends for each trip that's held up, and at its end"
+    with scenarios {
+  with_office(() => {
+    for person in ["ann", "bob"] { write_file("office/desks/{person}", "not a folder") }
+    id = post_bill("ann carl")
+    dead_end = dead_end_lines(id, "carl")
+    watcher = start_command("office deliver --watch")
+    wait(1s)
+
+    // The first trip ends and the second begins between two of the watcher's passes.
+    unlink("office/desks/ann")
+    _ = succeed("deliver")
+    _ = succeed("resend {id} bob carl")
+    wait(1m)
+    expect watcher.stdout() == dead_end.repeat(2)
+
+    // Failing to read the letter doesn't make its dead ends news again.
+    main_host().edit_disk(disk => { disk.denied = ["office/spool/{id}/letter.json"] })
+    wait(6s)
+    main_host().edit_disk(disk => { disk.denied = [] })
+    wait(6s)
+    expect watcher.stderr().contains("letter.json") and watcher.stdout() == dead_end.repeat(2)
+
+    unlink("office/desks/bob")
+    wait(6s)
+    summary = "{id} delivered to 1 desk, and returned to the mailroom\n"
+    expect watcher.stdout() == dead_end.repeat(2) + summary + dead_end
+    watcher.signal(:kill)
   })
 }
