@@ -5,9 +5,6 @@
   forwarded to someone who had the letter on its first trip, here it's "delivered to 0 desks" and
   the mailroom's scan is removed, even if that person has deleted their copy. The alternative is to
   return it again, or to keep scans in `delivered/`.
-- **Should a held-up letter have a receipt?** Here, while one desk refuses its copy, the letter has
-  none for this trip, its dead ends aren't reported, and it can't be withdrawn or readdressed. The
-  alternative is to report the dead ends at once, or to return the letter after some time.
 
 ## Rules that must always hold
 1. Nobody gets a letter twice: not through several groups, not from racing deliverers, and not
@@ -20,6 +17,7 @@
 6. Every finished letter has a receipt, which shows a true route to each desk that got it.
 7. A delivery never replaces a file in a mail folder, and never shows part of a letter there.
 8. A scan that may still be open isn't posted within five seconds of its last change.
+9. A letter's dead ends are reported, even while a desk holds it up.
 
 ## Other rules
 - Other users can't write to a new office's folder or to `desks/`, whatever the umask. A folder that's
@@ -49,7 +47,10 @@
 - The receipt shows one shortest route to each desk, and is written when the letter is finished.
 - A desk that refuses its copy (it's a link, isn't writable or has another file of that name, even
   with the same contents) keeps the letter in the spool, under its saved plan, until it's mended.
-  Other desks get theirs meanwhile.
+  Other desks get theirs meanwhile. It can't be withdrawn or readdressed in that time.
+- A held-up letter's dead ends are printed whether a desk or a failing disk keeps it, as long as its
+  plan could be saved or read. A watcher prints them once for each trip that's held up, and again
+  with the summary when it finishes the letter.
 - `deliver` passes over a letter that another deliverer holds. With `--watch` it tries such letters,
   and held-up ones, again within five seconds, and reports each trouble once.
 - Once a scan has as many hard links as the disk allows, further desks share a second copy of it.

@@ -51,7 +51,8 @@ ls office/desks/*
 | `resend ID [ADDRESS...]` | Puts a returned letter back in the spool, with new addresses if you give any. |
 
 A command exits with 1 if it fails, and with 2 for a wrong command line. `deliver` fails if trouble
-kept a letter in the spool, but not because one was returned.
+kept a letter in the spool, but not because one was returned. It prints a held-up letter's dead ends
+at once, but the summary and the receipt wait until the letter is finished.
 
 ## The rules file
 | Line | Meaning |
@@ -128,7 +129,7 @@ version of the rules still matches its hash when it's loaded.
   `deliver`, `post` and `resend` before each file operation, while others move the letter. Scripts
   race and kill real deliverers, and send one letter to 66,000 desks.
 - **Reading the rules file,** keeping its versions, and finding today's date.
-- **The text** of receipts and messages.
+- **The text** of receipts and messages, and when they're printed, as for a held-up letter.
 - **That each route is a shortest one,** and that a loop's report names just that loop. Both are
   compared with a slow model, on up to 40 names.
 - **Refusing a scan** that's still being written or changes before it's copied whole, the five

@@ -12,8 +12,8 @@ import ./rules { Name }
 const receipt_name = "receipt.txt"
 
 pub type Outcome =
-  | not_ours                 // Another deliverer has the letter, or has finished it.
-  | held_up(List<io.Error>)  // These desks refused their copies, so it stays in the spool.
+  | not_ours                       // Another deliverer has the letter, or has finished it.
+  | held_up(Plan, List<io.Error>)  // Desks refused their copies, or the disk failed.
   | finished(Plan)
 
 // `edition` saves reading the same rules again for each letter.
@@ -135,28 +135,44 @@ pub fn Deliverer.deliver(edit self, id: Str) -> Outcome {
   claim if succeeds {
     match result {
       :not_ours => any Office.claim_letter returned claimed { claimed is none }
-      :held_up(failures) =>
-        not failures.is_empty() and last copies.hand_over returned refused and refused == failures
+      :held_up(plan, failures) => is_saved_plan(plan)
+        and not failures.is_empty()
+        and ((last copies.hand_over returned refused and refused == failures)
+          or any Deliverer.carry_out failed error { failures == [error] })
       :finished(plan) => is_saved_plan(plan) and Office.move_letter returned _
     }
   }
 
+  // Once copies may have gone out, the caller gets the plan, with its dead ends, whatever fails.
+  claim if fails { copies.hand_over never called }
+
   held = @office.claim_letter(Tray.spool, id, 0s) else return :not_ours
   var letter = Letter.load(held.folder)
   plan = letter.plan else @settle_plan(held.folder, edit letter)
+  failures = @carry_out(id, held.folder, letter, plan) catch e { [e] }
+  if failures.is_empty() { :finished(plan) } else { :held_up(plan, failures) }
+}
 
+// Finishes a letter by its saved plan, unless desks refuse their copies. It returns those failures.
+fn Deliverer.carry_out(
+  self,
+  id: Str,
+  folder: io.Folder,
+  letter: Letter,
+  plan: Plan,
+) -> List<io.Error> {
   // Whoever posted the letter or saved its plan may have died before syncing. If a power cut undid
   // either once copies had gone out, the letter could be delivered again.
   @office.top.sync(Tray.spool.name)
-  held.folder.sync()
+  folder.sync()
 
-  failures = copies.hand_over(@office, held.folder, letter.file_name, plan.recipients())
-  if not failures.is_empty() { return :held_up(failures) }
+  failures = copies.hand_over(@office, folder, letter.file_name, plan.recipients())
+  if not failures.is_empty() { return failures }
 
-  held.folder.save(receipt_name, receipts.text(letter, plan))
-  if plan.tray() is :delivered { held.folder.remove(letter.file_name) }
+  folder.save(receipt_name, receipts.text(letter, plan))
+  if plan.tray() is :delivered { folder.remove(letter.file_name) }
   @office.move_letter(id, Tray.spool, plan.tray())
-  :finished(plan)
+  []
 }
 
 // Routes the letter by today's rules. Saving the plan is the point of no return: before it nobody

@@ -3,14 +3,19 @@ import io
 import tasks
 import unix { Watcher }
 import ./delivery { Deliverer }
+import ./letters { Plan }
 import ./office { Office }
 import ./receipts
 
 // No event says that a dead deliverer's letter is free, or that a desk has been mended.
 const retry_interval = 5s
 
-// The lines that say why letters are still in the spool, by each letter's id.
-type Troubles = Map<Text, Set<Text>>
+// What's been reported of a letter that's still in the spool: the lines that say why, and the plan
+// whose dead ends were printed. A resent letter has a new plan.
+data Reported { reasons: Set<Text> = Set(), plan: Plan? = none }
+
+// These are by each letter's id.
+type Troubles = Map<Text, Reported>
 
 // Tries each letter that's waiting. Returns false if trouble kept any in the spool.
 pub fn once(path: Path) -> Bool {
@@ -47,38 +52,50 @@ fn wait_for_arrival(watcher: Watcher, spool: Path) {
   }
 }
 
-// Tries each letter once, and returns the troubles. It logs those that weren't already `known`.
+// Tries each letter once, and returns the troubles. It reports those that weren't already `known`.
 fn pass(edit deliverer: Deliverer, known: Troubles) -> Troubles {
   var troubles: Troubles = Map()
   for id in deliverer.waiting_letters() {
-    reported = known.get(id) else Set<Text>()
-    found = attempt(edit deliverer, id) else {
-      if not reported.is_empty() { troubles[id] = reported }  // Nothing says that they're mended.
-      continue
-    }
-
-    for trouble in found {
-      line: LogLine = "mailroom: {id} stays in the spool: {trouble}"
-      if not reported.has("{line}") { Log.line(line) }
-      troubles.get_or_insert(id, Set()).add("{line}")
-    }
+    reported = attempt(edit deliverer, id, known.get(id) else Reported {})
+    if not reported.reasons.is_empty() { troubles[id] = reported }
   }
 
   troubles
 }
 
-// Returns what kept the letter in the spool, or none if it's another deliverer's. Trouble with one
-// letter never stops the others.
-fn attempt(edit deliverer: Deliverer, id: Str) -> List<LogLine>? {
-  outcome = deliverer.deliver(id) catch e { return ["{e}"] }
+// Tries a letter, reports what's new, and returns all that's been reported of what still keeps it
+// in the spool. Trouble with one letter never stops the others.
+fn attempt(edit deliverer: Deliverer, id: Str, known: Reported) -> Reported {
+  outcome = deliverer.deliver(id) catch e {
+    return Reported { ..known, reasons: log_reasons(id, ["{e}"], known) }
+  }
+
   match outcome {
-    :not_ours => none
-    :held_up(failures) => failures.map(failure => failure.text())
+    :not_ours => known  // Nothing says that it's mended.
+    :held_up(plan, failures) => {
+      if known.plan != plan { print_dead_ends(id, plan) }
+      Reported { reasons: log_reasons(id, failures.map(failure => failure.text()), known), plan }
+    }
     :finished(plan) => {
       Console.print("{id} {receipts.summary(plan)}")
-      for dead_end in plan.dead_ends { Console.print("{id} dead end: {dead_end.describe()}") }
-
-      []
+      print_dead_ends(id, plan)
+      Reported {}
     }
   }
+}
+
+// Logs the reasons that weren't already `known`, and returns the lines for all of them.
+fn log_reasons(id: Str, reasons: [LogLine], known: Reported) -> Set<Text> {
+  var lines = Set<Text>()
+  for reason in reasons {
+    line: LogLine = "mailroom: {id} stays in the spool: {reason}"
+    if not known.reasons.has("{line}") { Log.line(line) }
+    lines.add("{line}")
+  }
+
+  lines
+}
+
+fn print_dead_ends(id: Str, plan: Plan) {
+  for dead_end in plan.dead_ends { Console.print("{id} dead end: {dead_end.describe()}") }
 }
