@@ -537,3 +537,26 @@ test "a watcher prints a letter's dead ends for each trip that's held up, and at
     watcher.signal(:kill)
   })
 }
+
+test "a resend that reaches nobody new keeps the scan, which can be posted anew" with scenarios {
+  with_office(() => {
+    install(treasurer_on_a_loop)
+    write_file("office/desks/eve", "not a folder")
+    id = post_bill("sales treasurer")
+    expect succeed("deliver")
+      == "{id} delivered to 2 desks, and returned to the mailroom\n{id} {treasurer_loop}\n"
+    for person in ["ann", "bob"] { unlink("office/desks/{person}/{id}-bill.pdf") }
+
+    expect succeed("resend {id} ann") == "{id} is back in the spool\n"
+    expect succeed("deliver") == "{id} delivered to 0 desks\n"
+    expect names_in("delivered/{id}") == ["{id}-bill.pdf", "letter.json", "receipt.txt"].sorted()
+    expect read_file("office/delivered/{id}/{id}-bill.pdf") == bill
+    expect read_file("office/delivered/{id}/receipt.txt")
+        ?.ends_with("  already had it: ann\nOutcome: delivered to 0 desks\n")
+      == true
+
+    next = succeed("post office/delivered/{id}/{id}-bill.pdf eve treasurer").trim()
+    result = mailroom("deliver")
+    expect (result.exit_code, result.stdout) == (1, "{next} {treasurer_loop}\n")
+  })
+}
