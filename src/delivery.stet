@@ -126,6 +126,15 @@ pub fn Deliverer.deliver(edit self, id: Str) -> Outcome {
     }
   }
 
+  // Nor is it thrown away unless this very trip gave somebody a copy. Earlier ones may be long gone.
+  claim before io.Folder.remove(_, _, _) {
+    if copies.hand_over returned _ {
+      last copies.hand_over(_, _, _, people) returned refused
+        and refused.is_empty()
+        and not people.is_empty()
+    }
+  }
+
   // It goes to the tray that the saved plan chooses.
   claim before Office.move_letter(_, moved, _, to) {
     moved == id and last Plan.tray(plan) returned chosen and is_saved_plan(plan) and chosen == to

@@ -560,3 +560,21 @@ test "a resend that reaches nobody new keeps the scan, which can be posted anew"
     expect (result.exit_code, result.stdout) == (1, "{next} {treasurer_loop}\n")
   })
 }
+
+test "a resent letter loses its scan just if it's delivered, and to somebody new" with scenarios {
+  with_office(() => {
+    id = post_bill("ann nobody")
+    _ = succeed("deliver")
+    (addresses, tray, has_scan) = each(
+      ("ann", "delivered", true),
+      ("bob", "delivered", false),
+      ("ann bob", "delivered", false),
+      ("ann nobody", "returned", true),
+      ("bob nobody", "returned", true),
+    )
+
+    _ = succeed("resend {id} {addresses}")
+    _ = succeed("deliver")
+    expect names_in(tray) == [id] and names_in("{tray}/{id}").has("{id}-bill.pdf") == has_scan
+  })
+}
