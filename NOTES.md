@@ -1,10 +1,7 @@
 # Notes
 
 ## Open questions
-- **Should a resend that reaches nobody new keep the scan?** If an absent person's mail is now
-  forwarded to someone who had the letter on its first trip, here it's "delivered to 0 desks" and
-  the mailroom's scan is removed, even if that person has deleted their copy. The alternative is to
-  return it again, or to keep scans in `delivered/`.
+None.
 
 ## Rules that must always hold
 1. Nobody gets a letter twice: not through several groups, not from racing deliverers, and not
@@ -18,6 +15,7 @@
 7. A delivery never replaces a file in a mail folder, and never shows part of a letter there.
 8. A scan that may still be open isn't posted within five seconds of its last change.
 9. A letter's dead ends are reported, even while a desk holds it up.
+10. The mailroom's scan is never removed by a trip that gave nobody a copy.
 
 ## Other rules
 - Other users can't write to a new office's folder or to `desks/`, whatever the umask. A folder that's

@@ -70,8 +70,8 @@ rules/            every version of the rules, and `current`, which names the one
 drafts/           the letter that's being posted
 spool/ID/         letters that are waiting or under way
 desks/NAME/       a person's mail folder, with read-only hard links named ID-SCAN
-delivered/ID/     receipt.txt and letter.json
-returned/ID/      the same, and the scan
+delivered/ID/     receipt.txt and letter.json, and the scan if its last trip gave nobody a new copy
+returned/ID/      receipt.txt, letter.json and the scan
 ```
 A deliverer claims a letter by an flock on its folder. It makes a hard link for each recipient
 inside that folder, and saves the plan. It then renames each link onto its desk, which delivers the
@@ -112,8 +112,8 @@ files are dated by a clock that's behind.
   there.
 - A letter leaves the spool only after every copy that was still waiting has been moved, or found on
   its desk already, and a receipt has been made from the saved plan and saved. It goes to the tray
-  that this plan chooses. Its scan is removed only after handing over, and only if that's
-  `delivered/`.
+  that this plan chooses. Its scan is removed only after handing over, only if that tray is
+  `delivered/`, and only if this trip gave somebody a copy.
 - `post` adds a letter only if its search of the trays didn't find that id.
 
 **Where the proofs stop.** They begin with the rules as they were parsed, and end at the calls that

@@ -126,7 +126,8 @@ pub fn Deliverer.deliver(edit self, id: Str) -> Outcome {
     }
   }
 
-  // Nor is it thrown away unless this very trip gave somebody a copy. Earlier ones may be long gone.
+  // Nor is it thrown away unless this very trip gave somebody a copy. Earlier ones may be long
+  // gone.
   claim before io.Folder.remove(_, _, _) {
     if copies.hand_over returned _ {
       last copies.hand_over(_, _, _, people) returned refused
@@ -179,7 +180,7 @@ fn Deliverer.carry_out(
   if not failures.is_empty() { return failures }
 
   folder.save(receipt_name, receipts.text(letter, plan))
-  if plan.tray() is :delivered { folder.remove(letter.file_name) }
+  if plan.tray() is :delivered and not plan.desks.is_empty() { folder.remove(letter.file_name) }
   @office.move_letter(id, Tray.spool, plan.tray())
   []
 }
