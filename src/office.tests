@@ -126,11 +126,14 @@ fn modes_under(umask: Int) -> List<(Text, Int)> {
     top = io.Folder.open_to_read("office")
     below = top.walk("", _ => true).filter(entry => entry.stat.kind is :folder)
     paths = ["office"] + below.map(entry => "office/{entry.name}")
-    here = io.Folder.open_to_read(".")
-    paths.map(
-      path => (copy path, file_details.metadata_in(here, path)?.mode else panic("it's there"))
-    )
+    paths.map(path => (copy path, mode_of(path)))
   })
+}
+
+fn mode_of(path: Str) -> Int {
+  found =
+    main_host().run_function(() => file_details.metadata_in(io.Folder.open_to_read("."), path))
+  found?.mode else panic("it's there")
 }
 
 test "with no umask, other users can reach their desks, but can't make or swap one" with scenarios {
@@ -155,5 +158,14 @@ test "an office can be set up in a folder that's there, or below one that isn't"
     path = each(".", "new/", "branches/north")
     expect run_command("{path} rules company").exit_code == 0
     expect run_command("{path} route ann").stdout == "ann\n"
+  })
+}
+
+test "with no umask, other users can't swap the folders that are made above an office"
+    with scenarios {
+  with_office(() => {
+    main_host().edit_disk(disk => { disk.default_umask = 0 })
+    expect run_command("a/b/office rules company").exit_code == 0
+    expect ["a", "a/b", "a/b/office"].map(path => mode_of(path)) == [0o775, 0o775, 0o775]
   })
 }

@@ -87,3 +87,7 @@ wait
 expect_equal "$(find open -mindepth 1 -type d -perm /o=rwx)" open/desks
 expect_equal "$(stat -c '%a' open open/desks | uniq)" 775
 expect_equal "$(stat -c '%a' open/desks/ann open/desks/bob | uniq)" 770
+
+# Nor can they swap a folder that's made above an office.
+(umask 0; "$PROGRAM" a/b/office rules rules.txt > /dev/null)
+expect_equal "$(stat -c '%a' a a/b a/b/office | uniq)" 775
