@@ -169,3 +169,25 @@ test "with no umask, other users can't swap the folders that are made above an o
     expect ["a", "a/b", "a/b/office"].map(path => mode_of(path)) == [0o775, 0o775, 0o775]
   })
 }
+
+test "under any umask, new folders down to an office are 775 at most, and old ones stay"
+    with scenarios {
+  with_office(() => {
+    folders = ["a", "a/b", "a/b/c", "a/b/c/office"]
+    (umask, existing) = (each(0..=0o077), each(0..=folders.size))
+    main_host().edit_disk(disk => { disk.default_umask = umask })
+    main_host().run_function(() => {
+      for path in folders[..existing] {
+        here = io.Folder.open_to_edit(".")
+        here.make_folders(path)
+        file_details.set_metadata(here, path, mode: 0o777)
+      }
+    })
+
+    spelling = each("a/b/c/office", "./a/b/./c/office/")
+    expect run_command("{spelling} rules company").exit_code == 0
+    for at, path in folders {
+      expect (path, mode_of(path)) == (path, if at < existing { 0o777 } else { 0o775 & ~umask })
+    }
+  })
+}
