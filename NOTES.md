@@ -1,7 +1,10 @@
 # Notes
 
 ## Open questions
-None.
+- **May a default ACL open up the folders that are made above an office?** Linux ignores the umask
+  in a folder that has one. So if the office's parent is missing, and such an ACL lets other users
+  write, they can write to the new folders down to the office's own. Giving each a mode would take
+  leave to edit outside the office, in package.stet. Until then, make the office's parent first.
 
 ## Rules that must always hold
 1. Nobody gets a letter twice: not through several groups, not from racing deliverers, and not
@@ -18,9 +21,8 @@ None.
 10. The mailroom's scan is never removed by a trip that gave nobody a copy.
 
 ## Other rules
-- Other users can't write to a new office's folder or to `desks/`, whatever the umask. A folder that's
-  there already keeps its mode. If the office's parent is missing, the umask alone decides for both
-  the office's folder and the new ones above it.
+- Every folder that the program makes, including those above the office, is 775 at most, whatever the
+  umask. A folder that's there already keeps its mode.
 - The mailroom user's group may read the desks, as far as the umask allows, so that the mailroom can
   still deliver to a desk that's been given to its owner.
 - A letter's rules and day are fixed when a deliverer saves its plan, and not when it's posted.

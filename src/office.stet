@@ -29,19 +29,33 @@ pub NotAnOffice is Shown {
 
 // Opens an office, and makes whatever it lacks.
 pub fn Office.create(path: Path) -> Office {
+  // A mode that's asked for holds even where a default ACL takes the umask's place.
   if not io.exists(path) {
-    // If the folders above it are missing too, all of them are left to the umask.
     file_details.make_folder(path, passage_mode) catch e {
       if e.reason is not :exists | :missing { fail e }
     }
   }
 
-  top = io.Folder.open_or_create(path)
+  top = open_with_passage(path)
   top.make_folders("rules", private_mode)
   top.make_folders("drafts", private_mode)
   top.make_folders("desks", passage_mode)
   for tray in Tray.all { top.make_folders(tray.name, private_mode) }
   Office { top }
+}
+
+// Opens a folder, and makes it and those above it if they're missing. The limits in package.stet
+// allow that only by a call that takes no mode, so this tightens the umask for that call.
+fn open_with_passage(path: Path) -> io.Folder {
+  umask = ProcessControl.umask(0o777)
+  _ = ProcessControl.umask(umask | (0o777 & ~passage_mode))
+  folder = io.Folder.open_or_create(path) catch e {
+    _ = ProcessControl.umask(umask)
+    fail e
+  }
+
+  _ = ProcessControl.umask(umask)
+  folder
 }
 
 pub fn Office.open(path: Path) -> Office {
