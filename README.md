@@ -111,9 +111,11 @@ files are dated by a clock that's behind.
   does that by renaming each one's copy onto their own desk, and never replaces or removes a file
   there.
 - A letter leaves the spool only after every copy that was still waiting has been moved, or found on
-  its desk already, and a receipt has been made from the saved plan and saved. It goes to the tray
-  that this plan chooses. Its scan is removed only after handing over, only if that tray is
-  `delivered/`, and only if this trip gave somebody a copy.
+  its desk already, and then each recipient's desk has been synced. (The sync passes over a desk that
+  has become a link, or that the mailroom can't read.) By then a receipt has been made from the saved
+  plan and saved.
+- It goes to the tray that this plan chooses. Its scan is removed only after handing over, only if
+  that tray is `delivered/`, and only if this trip gave somebody a copy.
 - `post` adds a letter only if its search of the trays didn't find that id.
 
 **Where the proofs stop.** They begin with the rules as they were parsed, and end at the calls that

@@ -106,12 +106,32 @@ pub fn hand_over(
     path == "copies" or any person in people { path == "copies/{person}" }
   }
 
-  // It looks for the copies in the letter's own folder.
+  // It looks for the copies in the letter's own folder, and moves them from there into the
+  // office's.
   claim before io.Folder.exists(folder, _) { folder.name == letter.name }
+  claim before io.Folder.rename_new(folder, _, _, _, into) {
+    folder.name == letter.name and into is some(target) and target.name == office.top.name
+  }
 
   // If it reports no failure, every copy that was still waiting has been moved.
   claim if succeeds and result.is_empty() {
     every person in people { was_gone(person) or was_moved(person) }
+  }
+
+  // Last of all, each person's desk in the office is synced, whichever run moved their copy there.
+  claim if succeeds {
+    last file_changes.sync_reachable(root, paths) returned _
+      and root.name == office.top.name
+      and every person in people { paths.has("desks/{person}") }
+  }
+
+  claim before io.Folder.rename_new(_, _, _, _, _) { file_changes.sync_reachable never called }
+
+  // Before any copy is moved, so is the folder that names the desks.
+  claim before io.Folder.rename_new(_, _, _, _, _) {
+    any io.Folder.sync(folder, path) returned _ {
+      folder.name == office.top.name and path == "desks"
+    }
   }
 
   var failures = List<io.Error>(), ready = List<Name>()
