@@ -107,6 +107,8 @@ files are dated by a clock that's behind.
 **What a deliverer does with the plan**
 - It reads the rules and makes copies only for a letter that it found with no plan. It routes that
   letter once, and saves the plan, which reads back the same, before any copy goes out.
+- Before it saves the plan, it has synced the folder of waiting copies. If the scan ran out of hard
+  links, it has also made each spare copy read-only, and then synced it.
 - It makes copies of the scan for just the people in the saved plan, and hands over to just those. It
   does that by renaming each one's copy onto their own desk, and never replaces or removes a file
   there.

@@ -38,6 +38,23 @@ pub fn prepare(letter: io.Folder, file_name: Str, people: [Name]) {
 
   claim before io.Folder.copy_file(_, from, _, _) { is_scan_or_copy(from, file_name, people) }
 
+  // A spare copy of the scan is made read-only, and is synced after that, so its mode is durable
+  // too.
+  claim if succeeds {
+    after io.Folder.copy_file(_, _, spare, _) returned _ { was_made_read_only(letter, spare) }
+  }
+
+  claim if succeeds {
+    after file_details.set_metadata<io.Folder>(_, spare, _, _, _, _, _) returned _ {
+      was_synced(letter, spare)
+    }
+  }
+
+  // The copies' names are durable too.
+  claim if succeeds {
+    last io.Folder.sync(folder, path) returned _ and folder.name == letter.name and path == "copies"
+  }
+
   claim never uses files except [
     file_details.make_hard_link_in,
     file_details.set_metadata,
@@ -67,6 +84,16 @@ pub fn prepare(letter: io.Folder, file_name: Str, people: [Name]) {
 
 spec fn is_scan_or_copy(path: Str, file_name: Str, people: [Name]) -> Bool {
   path == file_name or any person in people { path == copy_for(person) }
+}
+
+spec fn was_made_read_only(letter: io.Folder, spare: Str) -> Bool {
+  any file_details.set_metadata<io.Folder>(folder, path, mode, _, _, _, _) returned _ {
+    folder.name == letter.name and path == spare and mode == 0o444
+  }
+}
+
+spec fn was_synced(letter: io.Folder, spare: Str) -> Bool {
+  any io.Folder.sync(folder, path) returned _ { folder.name == letter.name and path == spare }
 }
 
 spec fn was_gone(person: Name) -> Bool {
