@@ -3,8 +3,8 @@
 ## Open questions
 - **May a default ACL open up the folders that are made above an office?** Linux ignores the umask
   in a folder that has one. So if the office's parent is missing, and such an ACL lets other users
-  write, they can write to the new folders down to the office's own. Giving each a mode would take
-  leave to edit outside the office, in package.stet. Until then, make the office's parent first.
+  write, they can write to the new folders down to the office's own. To give each of them a mode,
+  package.stet would have to let the program edit outside the office, and here it doesn't.
 
 ## Rules that must always hold
 1. Nobody gets a letter twice: not through several groups, not from racing deliverers, and not

@@ -84,6 +84,9 @@ someone their desk, make them its owner, and keep it writable for the mailroom's
 `chown ann desks/ann; chmod 770 desks/ann`. **Don't use `chown -R`.** The copies of a letter are one
 file, so that would let them rewrite other people's mail.
 
+Every new folder is 775 at most, whatever the umask. But if the office is to go below a folder whose
+default ACL lets other users write, make its parent yourself first.
+
 Linux only says whether a scan is still being written to the file's owner, or to root. If the scanner
 writes as another user, or the scan is given as `/dev/stdin`, `post` takes it only once it has been
 unchanged for five seconds. It waits out the rest of that time, and refuses the scan if it changes
@@ -139,4 +142,4 @@ version of the rules still matches its hash when it's loaded.
 - **Refusing a scan** that's still being written or changes before it's copied whole, the five
   seconds' wait, and clearing away the draft of a post that fails.
 - **The addresses** that `post` and `resend` give a letter.
-- **The modes** of folders and copies. No test has a desk that belongs to another user.
+- **The modes** of folders and of the posted scan. No test has a desk that belongs to another user.
