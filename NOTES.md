@@ -1,10 +1,7 @@
 # Notes
 
 ## Open questions
-- **May a default ACL open up the folders that are made above an office?** Linux ignores the umask
-  in a folder that has one. So if the office's parent is missing, and such an ACL lets other users
-  write, they can write to the new folders down to the office's own. To give each of them a mode,
-  package.stet would have to let the program edit outside the office, and here it doesn't.
+None.
 
 ## Rules that must always hold
 1. Nobody gets a letter twice: not through several groups, not from racing deliverers, and not
@@ -19,17 +16,30 @@
 8. A scan that may still be open isn't posted within five seconds of its last change.
 9. A letter's dead ends are reported, even while a desk holds it up.
 10. The mailroom's scan is never removed by a trip that gave nobody a copy.
+11. Once a letter is personal, it reaches nobody through a forward: not after a restart, a resend or
+    a change of rules.
+12. If `post --personal` succeeds, the letter is personal from then on, whatever else is running.
+13. A personal letter for someone who isn't coming back returns to the mailroom, with its scan.
 
 ## Other rules
 - Every folder that the program makes, including those above the office, is 775 at most, whatever the
-  umask. A folder that's there already keeps its mode.
+  umask. A folder that's there already keeps its mode. The exception is below a default ACL, where
+  Linux ignores the umask: the folders that are made down to a new office get what that ACL allows.
 - The mailroom user's group may read the desks, as far as the umask allows, so that the mailroom can
   still deliver to a desk that's been given to its owner.
 - A letter's rules and day are fixed when a deliverer saves its plan, and not when it's posted.
 - A resend is a new trip, under the rules of that moment.
 - A letter that's partly unresolvable goes to everyone who can be reached, and also returns.
 - The same scan, under the same file name and to the same addresses, is one letter, for as long as
-  its folder is kept in `delivered/` or `returned/`. Any difference makes another letter.
+  its folder is kept in `delivered/` or `returned/`. Any difference makes another letter, except
+  for `--personal`.
+- A letter counts as routed once a plan of it has been saved, even if a desk holds that trip up, it
+  reached nobody, or the letter has been resent since. `post --personal` then refuses it, unless
+  it's personal already.
+- Only the rules that a letter is routed by can make it personal, and not those in force when it's
+  posted or resent.
+- `post --personal` waits for a deliverer only if that holds the letter and hasn't saved its first
+  plan. It holds up no other post or resend meanwhile.
 - `post` refuses a scan that stays open for writing for two seconds, where it can tell, even if it's
   named through a link. It refuses one that's moved or replaced during that wait, and one that
   changes between then and the end of the copy, as while `post` waits its turn behind another.
@@ -41,7 +51,10 @@
 - On a desk, a scan's name keeps its last 230 bytes, and control characters become `_`.
 - Rules that define a name twice, or use one that they don't define, are refused whole. Loops and
   empty groups are accepted.
-- If several forwards of one name cover a day, they all apply. The absent person keeps no copy.
+- If several forwards of one name cover a day, they all apply to an ordinary letter. The absent
+  person keeps no copy.
+- For a personal letter, a name that's away with no last day is a dead end, even if that person had
+  a copy on an earlier trip, or that group has no members.
 - A loop is a dead end only if no desk can be reached from it. An unknown address and a group with
   no members are dead ends too.
 - The receipt shows one shortest route to each desk, and is written when the letter is finished.
@@ -51,6 +64,7 @@
 - A held-up letter's dead ends are printed whether a desk or a failing disk keeps it, as long as its
   plan could be saved or read. A watcher prints them once for each trip that's held up, and again
   with the summary when it finishes the letter.
-- `deliver` passes over a letter that another deliverer holds. With `--watch` it tries such letters,
-  and held-up ones, again within five seconds, and reports each trouble once.
+- `deliver` passes over a letter that another deliverer holds, or that `post` is just marking as
+  personal. With `--watch` it tries such letters, and held-up ones, again within five seconds, and
+  reports each trouble once.
 - Once a scan has as many hard links as the disk allows, further desks share a second copy of it.
