@@ -2,24 +2,28 @@
 part of routing
 
 // Whether each visit has its name's step, and each name that they lead to has just one visit.
-spec fn is_complete(rules: Rules, day: Date, visits: [Visit]) -> Bool {
+spec fn is_complete(rules: Rules, terms: Terms, visits: [Visit]) -> Bool {
   has_no_repeats(visits) and every visit in visits {
-    visit.step == rules.step(visit.name, day)
+    visit.step == rules.step(visit.name, terms)
       and every name in visit.step.next() { has_visited(visits, name) }
   }
 }
 
-fn find_dead_ends(visits: [Visit], rules: ProofOnly<Rules>, day: ProofOnly<Date>) -> List<DeadEnd> {
-  proved require is_complete(rules, day, visits)
+fn find_dead_ends(
+  visits: [Visit],
+  rules: ProofOnly<Rules>,
+  terms: ProofOnly<Terms>,
+) -> List<DeadEnd> {
+  proved require is_complete(rules, terms, visits)
 
   claim every visit in visits {
-    if is_stuck(rules, day, visit.name) { not result.is_empty() }
+    if is_stuck(rules, terms, visit.name) { not result.is_empty() }
   }
 
   claim every circle: Route {
     if has_visited(visits, circle.end)
-        and is_stuck(rules, day, circle.end)
-        and is_loop(rules, day, circle) {
+        and is_stuck(rules, terms, circle.end)
+        and is_loop(rules, terms, circle) {
       is_in_reported_loop(result, circle.end)
     }
   }
@@ -29,17 +33,17 @@ fn find_dead_ends(visits: [Visit], rules: ProofOnly<Rules>, day: ProofOnly<Date>
   }
 
   claim every dead_end in result {
-    follows(visits, dead_end.route) and is_stuck(rules, day, dead_end.route.end)
+    follows(visits, dead_end.route) and is_stuck(rules, terms, dead_end.route.end)
   }
 
   stops = find_stops(visits)
   prove every visit in visits {
-    if is_stop(visit.step) { is_stuck(rules, day, visit.name) }
+    if is_stop(visit.step) { is_stuck(rules, terms, visit.name) }
   } by {
-    trap_is_stuck(rules, day, [visit.name])
+    trap_is_stuck(rules, terms, [visit.name])
   }
 
-  stops + find_loops(visits, rules, day)
+  stops + find_loops(visits, rules, terms)
 }
 
 // Finds the names that have no desk, and nobody to pass the letter on to.
@@ -55,8 +59,13 @@ fn find_stops(visits: [Visit]) -> List<DeadEnd> {
 
   var stops = List<DeadEnd>()
   for at, visit in visits {
-    if visit.step is :desk or not visit.step.next().is_empty() { continue }
-    reason: Reason = if visit.step is :unknown { :unknown_name } else { :empty_group }
+    if visit.step is :desk(_) or not visit.step.next().is_empty() { continue }
+    reason: Reason = match visit.step {
+      :unknown => :unknown_name
+      :away_for_good => :away_for_good
+      else => :empty_group
+    }
+
     stops.push(DeadEnd { route: route_to(visits, at), reason })
   }
 
@@ -65,49 +74,49 @@ fn find_stops(visits: [Visit]) -> List<DeadEnd> {
 
 // Finds the loops from which no desk can be reached. A loop with a way out does no harm, as when
 // someone forwards to their own department.
-fn find_loops(visits: [Visit], rules: ProofOnly<Rules>, day: ProofOnly<Date>) -> List<DeadEnd> {
-  proved require is_complete(rules, day, visits)
+fn find_loops(visits: [Visit], rules: ProofOnly<Rules>, terms: ProofOnly<Terms>) -> List<DeadEnd> {
+  proved require is_complete(rules, terms, visits)
 
   claim every visit in visits {
-    if is_stuck(rules, day, visit.name) {
+    if is_stuck(rules, terms, visit.name) {
       not result.is_empty() or any other in visits { is_stop(other.step) }
     }
   }
 
   claim every circle: Route {
     if has_visited(visits, circle.end)
-        and is_stuck(rules, day, circle.end)
-        and is_loop(rules, day, circle) {
+        and is_stuck(rules, terms, circle.end)
+        and is_loop(rules, terms, circle) {
       is_in_reported_loop(result, circle.end)
     }
   }
 
   claim every dead_end in result {
-    follows(visits, dead_end.route) and is_stuck(rules, day, dead_end.route.end)
+    follows(visits, dead_end.route) and is_stuck(rules, terms, dead_end.route.end)
   }
 
   edges = edges_between(visits)
-  is_cut_off = find_stuck(visits, edges, rules, day)
+  is_cut_off = find_stuck(visits, edges, rules, terms)
   level = reach.levels(visits.size, edges)
   loops = describe_loops(visits, reach.loops_among(is_cut_off, level, edges))
 
-  prove reports_level_steps(rules, day, visits, level, loops)
+  prove reports_level_steps(rules, terms, visits, level, loops)
   prove every at, visit in visits {
-    if is_stuck(rules, day, visit.name) {
+    if is_stuck(rules, terms, visit.name) {
       not loops.is_empty() or any other in visits { is_stop(other.step) }
     }
   } by {
-    stuck_name_leads_to_dead_end(rules, day, visits, level, loops, at)
+    stuck_name_leads_to_dead_end(rules, terms, visits, level, loops, at)
   }
 
   prove every circle: Route {
     if has_visited(visits, circle.end)
-        and is_stuck(rules, day, circle.end)
-        and is_loop(rules, day, circle) {
+        and is_stuck(rules, terms, circle.end)
+        and is_loop(rules, terms, circle) {
       is_in_reported_loop(loops, circle.end)
     }
   } by {
-    loop_is_reported(rules, day, visits, level, loops, circle)
+    loop_is_reported(rules, terms, visits, level, loops, circle)
   }
 
   loops
@@ -156,21 +165,21 @@ fn find_stuck(
   visits: [Visit],
   edges: [Edge],
   rules: ProofOnly<Rules>,
-  day: ProofOnly<Date>,
+  terms: ProofOnly<Terms>,
 ) -> List<Bool> {
-  proved require is_complete(rules, day, visits) and are_edges_of(visits, edges)
+  proved require is_complete(rules, terms, visits) and are_edges_of(visits, edges)
   claim result.size == visits.size
-    and every at, visit in visits { result[at] == is_stuck(rules, day, visit.name) }
+    and every at, visit in visits { result[at] == is_stuck(rules, terms, visit.name) }
 
-  has_desk = visits.map(visit => visit.step is :desk)
+  has_desk = visits.map(visit => visit.step is :desk(_))
   is_cut_off = reach.cut_off_from(has_desk, edges)
 
   spec trap = range_list(0, visits.size).filter(at => is_cut_off[at]).map(at => visits[at].name)
   prove every at, visit in visits { trap.has(visit.name) == is_cut_off[at] }
-  prove is_trap(rules, day, trap)
-  proof trap_is_stuck(rules, day, trap)
+  prove is_trap(rules, terms, trap)
+  proof trap_is_stuck(rules, terms, trap)
 
-  spec stuck = visits.map(visit => is_stuck(rules, day, visit.name))
+  spec stuck = visits.map(visit => is_stuck(rules, terms, visit.name))
   prove reach.avoids(has_desk, edges, stuck)
   is_cut_off
 }

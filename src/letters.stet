@@ -5,7 +5,7 @@ import time { Date }
 import ./editions { Edition }
 import ./office { Tray }
 import ./routing { DeadEnd, Route }
-import ./rules { Name }
+import ./rules { Name, Terms }
 
 const record_name = "letter.json"
 
@@ -69,13 +69,13 @@ pub fn Letter.plan_trip(self, edition: Edition, day: Date) -> Plan {
 
   // Apart from those who've had it, the letter goes to exactly the desks that the rules lead to.
   claim every desk in result.desks {
-    edition.rules.step(desk.end, day) is :desk
-      and routing.is_true_route(edition.rules, @addresses, day, desk)
+    edition.rules.step(desk.end, Terms { day, is_personal: false }) is :desk(_)
+      and routing.is_true_route(edition.rules, @addresses, Terms { day, is_personal: false }, desk)
   }
 
   claim every way: Route {
-    if routing.is_true_route(edition.rules, @addresses, day, way)
-        and edition.rules.step(way.end, day) is :desk {
+    if routing.is_true_route(edition.rules, @addresses, Terms { day, is_personal: false }, way)
+        and edition.rules.step(way.end, Terms { day, is_personal: false }) is :desk(_) {
       @has_reached(way.end) or any desk in result.desks { desk.end == way.end }
     }
   }
@@ -83,18 +83,18 @@ pub fn Letter.plan_trip(self, edition: Edition, day: Date) -> Plan {
   claim every person in result.passed_over { @has_reached(person) }
 
   // It keeps every dead end. If the letter can get stuck anywhere, it returns to the mailroom.
-  claim if routing.route(edition.rules, @addresses, day) returns all {
+  claim if routing.route(edition.rules, @addresses, Terms { day, is_personal: false }) returns all {
     result.dead_ends == all.dead_ends
   }
 
   claim every way: Route {
-    if routing.is_true_route(edition.rules, @addresses, day, way)
-        and routing.is_stuck(edition.rules, day, way.end) {
+    if routing.is_true_route(edition.rules, @addresses, Terms { day, is_personal: false }, way)
+        and routing.is_stuck(edition.rules, Terms { day, is_personal: false }, way.end) {
       result.tray() is :returned
     }
   }
 
-  found = routing.route(edition.rules, @addresses, day)
+  found = routing.route(edition.rules, @addresses, Terms { day, is_personal: false })
   served = Set.of(@earlier.flat_map(trip => trip.recipients()))
   desks = found.desks.filter(desk => not served.has(desk.end))
 

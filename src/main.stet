@@ -10,7 +10,7 @@ import ./letters { Letter }
 import ./office { Office }
 import ./posting
 import ./routing
-import ./rules { Name }
+import ./rules { Name, Terms }
 import ./spool_run
 
 // Delivers scanned mail through nested groups and absence forwarding, one copy for each desk.
@@ -29,7 +29,8 @@ type Command =
 type Addresses = List<Text> where it.size > 0
 
 data RouteOptions {
-  on: Date?,  // the day to route it on, if not today
+  on: Date?,       // the day to route it on, if not today
+  personal: Bool,  // route it as a personal letter, which is never forwarded
 }
 
 data DeliverOptions {
@@ -63,7 +64,7 @@ fn main() -> u8 {
 fn run(path: Path, command: Command) -> u8 {
   match command {
     :rules(file) => install_rules(path, file.path())
-    :route(addresses, options) => show_route(Office.open(path), parse_names(addresses), options.on)
+    :route(addresses, options) => show_route(Office.open(path), parse_names(addresses), options)
     :post(scan, addresses) => post(Office.open(path), scan, parse_names(addresses))
     :deliver(options) => deliver(path, options)
     :resend(id, addresses) => resend(Office.open(path), id, parse_names(addresses))
@@ -78,9 +79,10 @@ fn install_rules(path: Path, file: Path) -> u8 {
   0
 }
 
-fn show_route(office: Office, addresses: [Name], day: Date?) -> u8 {
+fn show_route(office: Office, addresses: [Name], options: RouteOptions) -> u8 {
   edition = editions.load(office, editions.current_version(office))
-  found = routing.route(edition.rules, addresses, day else calendar.today())
+  terms = Terms { day: options.on else calendar.today(), is_personal: options.personal }
+  found = routing.route(edition.rules, addresses, terms)
   for desk in found.desks { Console.print(desk.describe()) }
   for dead_end in found.dead_ends { Console.print("dead end: {dead_end.describe()}") }
   if found.dead_ends.is_empty() { 0 } else { 1 }

@@ -20,6 +20,14 @@ test "route shows the way to each desk, today or on another day" with scenarios 
   })
 }
 
+test "route --personal follows no forward" with scenarios {
+  with_office(() => {
+    expect succeed("route bob --personal --on 2100-01-01") == "bob (back on 2100-01-02)\n"
+    expect mailroom("route --personal ann carl")
+      == CommandResult { exit_code: 1, stdout: "ann\ndead end: carl: away with no last day\n" }
+  })
+}
+
 test "rules with a mistake leave the old ones in force" with scenarios {
   with_office(() => {
     write_file("typo", "person ann\nrole sales: anne")

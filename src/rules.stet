@@ -32,14 +32,22 @@ pub type Kind = person | group(members: List<Name>)
 pub data Entry { kind: Kind, forwards: List<Forward> = [] }
 pub data Rules { entries: Map<Name, Entry> }
 
+// What a letter is routed on, besides the rules. A personal letter follows no forward.
+pub data Terms { day: Date, is_personal: Bool }
+
 // What happens to a letter that has reached a name.
-pub type Step = desk | expand(members: List<Name>) | forward(targets: List<Name>) | unknown
+pub type Step =
+  | desk(back_on: Date?)  // Only a personal letter stays with someone who's away.
+  | expand(members: List<Name>)
+  | forward(targets: List<Name>)
+  | away_for_good  // Nobody would read a personal letter here.
+  | unknown
 
 // The names that the letter is passed on to.
 pub fn Step.next(self) -> [Name] {
   match self {
     :expand(names) | :forward(names) => names
-    :desk | :unknown => []
+    :desk(_) | :away_for_good | :unknown => []
   }
 }
 
@@ -56,37 +64,88 @@ spec fn Entry.is_away(self, day: Date) -> Bool {
   any forward in @forwards { forward.covers(day) }
 }
 
-spec fn Entry.passes_to(self, other: Name, day: Date) -> Bool {
-  if @is_away(day) {
-    any forward in @forwards { forward.covers(day) and forward.targets.has(other) }
-  } else {
-    @kind is :group(members) and members.has(other)
+// Whether the name is away on this day, and on every later one in the calendar.
+spec fn Entry.is_away_for_good(self, day: Date) -> Bool {
+  every later: Date { later < day or @is_away(later) }
+}
+
+spec fn Entry.is_first_back_on(self, back: Date, day: Date) -> Bool {
+  day <= back and not @is_away(back) and every other: Date {
+    if day <= other and other < back { @is_away(other) }
   }
 }
 
-pub fn Rules.step(self, name: Name, day: Date) -> Step {
-  // Mail stays at a desk only if it's a person's, and none of their forwards covers the day.
-  claim (result is :desk)
-    == (@entries.get(name) is some(entry) and entry.kind is :person and not entry.is_away(day))
+// Whether the letter is for this person's own desk, or for this group's own members.
+spec fn Entry.accepts(self, terms: Terms) -> Bool {
+  if terms.is_personal { not @is_away_for_good(terms.day) } else { not @is_away(terms.day) }
+}
 
-  // It goes on to every target of each forward that covers the day, or if none does, to every
-  // member of the group. It goes to nobody else.
-  claim every other: Name {
-    result.next().has(other) == (@entries.get(name) is some(entry) and entry.passes_to(other, day))
+spec fn Entry.passes_to(self, other: Name, terms: Terms) -> Bool {
+  if @accepts(terms) {
+    @kind is :group(members) and members.has(other)
+  } else {
+    not terms.is_personal
+      and any forward in @forwards { forward.covers(terms.day) and forward.targets.has(other) }
+  }
+}
+
+// The first day, from this one on, that none of the name's forwards covers.
+fn Entry.first_day_in(self, day: Date) -> Date? {
+  claim match result {
+    some(back) => @is_first_back_on(back, day)
+    none => @is_away_for_good(day)
   }
 
-  // A receipt says "away" and "no such name" just when that's so.
-  claim (result is :forward(_)) == (@entries.get(name) is some(entry) and entry.is_away(day))
+  var back = day
+  for forward in @forwards.sorted_by(forward => forward.first_day) {
+    if forward.applies_on(back) { back = try forward.last_day?.plus_days(1) }
+  }
+
+  back
+}
+
+pub fn Rules.step(self, name: Name, terms: Terms) -> Step {
+  // Mail stays at a desk only if it's a person's, and is neither forwarded nor left unread there.
+  claim (result is :desk(_))
+    == (@entries.get(name) is some(entry) and entry.kind is :person and entry.accepts(terms))
+
+  // Ordinary mail goes on to every target of each forward that covers the day. Mail that a group
+  // accepts goes to every member. It goes to nobody else.
+  claim every other: Name {
+    result.next().has(other)
+      == (@entries.get(name) is some(entry) and entry.passes_to(other, terms))
+  }
+
+  // A receipt says "away", "away with no last day" and "no such name" just when that's so.
+  claim (result is :forward(_))
+    == (not terms.is_personal and @entries.get(name) is some(entry) and entry.is_away(terms.day))
+  claim (result is :away_for_good)
+    == (terms.is_personal
+      and @entries.get(name) is some(entry)
+      and entry.is_away_for_good(terms.day))
   claim (result is :unknown) == not @entries.has(name)
 
+  // It says "back on" just of someone who's away, with the first later day that they aren't.
+  claim if result is :desk(back_on) and @entries.get(name) is some(entry) {
+    match back_on {
+      some(back) => entry.is_away(terms.day) and entry.is_first_back_on(back, terms.day)
+      none => not entry.is_away(terms.day)
+    }
+  }
+
   entry = @entries.get(name) else return :unknown
-  forwards = entry.forwards.filter(forward => forward.applies_on(day))
+  forwards = entry.forwards.filter(forward => forward.applies_on(terms.day))
+  var back_on: Date? = none
   if not forwards.is_empty() {
-    return :forward(forwards.flat_map(forward => forward.targets))
+    if not terms.is_personal {
+      return :forward(forwards.flat_map(forward => forward.targets))
+    }
+
+    back_on = entry.first_day_in(terms.day) else return :away_for_good
   }
 
   match entry.kind {
-    :person => :desk
+    :person => :desk(back_on)
     :group(members) => :expand(members)
   }
 }

@@ -1,4 +1,4 @@
-import ./rules { Step }
+import ./rules { Step, Terms }
 
 const sample = """
   # A name can be used before it's defined.
@@ -12,22 +12,24 @@ const sample = """
   forward export 2027-03-01..: carl
   """
 
-fn step(name: Name, day: Str) -> Step {
-  parse(sample).step(name, Date.parse(day) else panic("that's a date"))
+fn ordinary_on(day: Str) -> Terms {
+  Terms { day: Date.parse(day) else panic("that's a date"), is_personal: false }
 }
 
+fn step(name: Name, day: Str) -> Step { parse(sample).step(name, ordinary_on(day)) }
+
 test "each kind of name has its step" {
-  expect step("bob", "2027-01-01") == :desk
+  expect step("bob", "2027-01-01") == :desk(none)
   expect step("sales", "2027-01-01") == :expand(["ann", "export"])
   expect step("treasurer", "2027-01-01") == :expand([])
   expect step("zed", "2027-01-01") == :unknown
 }
 
 test "a forward includes its first and last days, and all of a day's forwards apply" {
-  expect step("ann", "2027-01-03") == :desk
+  expect step("ann", "2027-01-03") == :desk(none)
   expect step("ann", "2027-01-04") == :forward(["bob"])
   expect step("ann", "2027-01-15") == :forward(["bob", "carl"])
-  expect step("ann", "2027-01-16") == :desk
+  expect step("ann", "2027-01-16") == :desk(none)
 }
 
 test "a group can be forwarded, and a forward can have no end" {
@@ -39,8 +41,8 @@ test "a long list of members or targets is kept whole" {
   names = List.filled_by(20_000, i => parse_name("p{i}"))
   listed = names.join(" ")
   wide = parse("person {listed}\ngroup all: {listed}\nforward p0 2027-01-01: {listed}")
-  day = Date.of(2027, 1, 1) else panic("that's a date")
-  expect wide.step("all", day) == :expand(names) and wide.step("p0", day) == :forward(names)
+  terms = ordinary_on("2027-01-01")
+  expect wide.step("all", terms) == :expand(names) and wide.step("p0", terms) == :forward(names)
 }
 
 test "a file from Windows, and an empty one, can be read" {
