@@ -10,7 +10,7 @@ import ./letters { Letter }
 import ./office { Office }
 import ./posting
 import ./routing
-import ./rules { Name, Terms }
+import ./rules { Name }
 import ./spool_run
 
 // Delivers scanned mail through nested groups and absence forwarding, one copy for each desk.
@@ -81,7 +81,7 @@ fn install_rules(path: Path, file: Path) -> u8 {
 
 fn show_route(office: Office, addresses: [Name], options: RouteOptions) -> u8 {
   edition = editions.load(office, editions.current_version(office))
-  terms = Terms { day: options.on else calendar.today(), is_personal: options.personal }
+  terms = edition.rules.terms_for(addresses, options.on else calendar.today(), options.personal)
   found = routing.route(edition.rules, addresses, terms)
   for desk in found.desks { Console.print(desk.describe()) }
   for dead_end in found.dead_ends { Console.print("dead end: {dead_end.describe()}") }

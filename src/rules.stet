@@ -29,11 +29,24 @@ pub data Forward { first_day: Date, last_day: Date?, targets: List<Name> }
 // A role, a department and any other group differ only in what the rules file calls them.
 pub type Kind = person | group(members: List<Name>)
 
-pub data Entry { kind: Kind, forwards: List<Forward> = [] }
+pub data Entry { kind: Kind, forwards: List<Forward> = [], is_confidential: Bool = false }
 pub data Rules { entries: Map<Name, Entry> }
 
 // What a letter is routed on, besides the rules. A personal letter follows no forward.
 pub data Terms { day: Date, is_personal: Bool }
+
+spec fn Rules.is_confidential(self, name: Name) -> Bool {
+  @entries.get(name) is some(entry) and entry.is_confidential
+}
+
+// A letter that isn't personal yet becomes so if these rules list one of its own addresses.
+pub fn Rules.terms_for(self, addresses: [Name], day: Date, is_personal: Bool) -> Terms {
+  claim result.day == day
+  claim result.is_personal == (is_personal or any name in addresses { @is_confidential(name) })
+
+  is_listed = addresses.any(name => @entries.get(name)?.is_confidential == true)
+  Terms { day, is_personal: is_personal or is_listed }
+}
 
 // What happens to a letter that has reached a name.
 pub type Step =

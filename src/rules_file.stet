@@ -16,7 +16,7 @@ pub data BadRules { line_number: Int, mistake: Mistake }
 pub BadRules is Shown {
   fn text(self) -> LogLine {
     reason: LogLine = match @mistake {
-      :bad_line => "expected `person NAME...`, `role|department|group NAME: NAME...` or `forward NAME DATES: NAME...`"
+      :bad_line => "expected `person NAME...`, `confidential NAME...`, `role|department|group NAME: NAME...` or `forward NAME DATES: NAME...`"
       :bad_name(e) => "{e}"
       :bad_dates(text) => "{text} isn't DAY, DAY..DAY or DAY.., with days such as 2027-01-31"
       :ends_before_start => "the forward ends before it starts"
@@ -29,7 +29,11 @@ pub BadRules is Shown {
   }
 }
 
-type Line = people(List<Name>) | group(Name, List<Name>) | forward(Name, Forward)
+type Line =
+  | people(List<Name>)
+  | confidential(List<Name>)
+  | group(Name, List<Name>)
+  | forward(Name, Forward)
 
 pub fn parse(text: Str) -> Rules {
   var lines = List<(Int, Line)>()
@@ -58,8 +62,11 @@ fn parse_line(content: Str) -> Line {
   (head, tail) = content.cut(':')
   words = head.words().list()
   listed = tail else {
-    ["person", _, ..] = words else fail Mistake.bad_line
-    return :people(words[1..].map(word => read_name(word)))
+    return match words {
+      ["person", _, ..] => :people(words[1..].map(word => read_name(word)))
+      ["confidential", _, ..] => :confidential(words[1..].map(word => read_name(word)))
+      else => fail Mistake.bad_line
+    }
   }
 
   names = listed.words().map(word => read_name(word))
@@ -92,7 +99,7 @@ fn define_names(edit parsed: Rules, line: Line) {
   match line {
     :people(names) => for name in names { define(edit parsed, name, :person) }
     :group(name, members) => define(edit parsed, name, :group(members))
-    :forward(_, _) => {}
+    :confidential(_) | :forward(_, _) => {}
   }
 }
 
@@ -104,6 +111,10 @@ fn define(edit parsed: Rules, name: Name, kind: Kind) {
 fn use_names(edit parsed: Rules, line: Line) {
   match line {
     :people(_) => {}
+    :confidential(names) => for name in names {
+      edit entry = parsed.entries.get(name) else fail Mistake.undefined(name)
+      entry.is_confidential = true
+    }
     :group(_, members) => check_defined(parsed, members)
     :forward(name, forward) => {
       check_defined(parsed, forward.targets)

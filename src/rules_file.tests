@@ -4,6 +4,7 @@ const sample = """
   # A name can be used before it's defined.
   department Sales: ann export  # and a comment can follow a rule
   group export: bob
+  confidential Treasurer carl
   role treasurer:
   person ann bob carl
 
@@ -37,6 +38,12 @@ test "a group can be forwarded, and a forward can have no end" {
   expect step("export", "9999-12-31") == :forward(["carl"])
 }
 
+test "a name can be listed as confidential on any line, and more than once" {
+  parsed = parse("{sample}\nconfidential carl ann ann")
+  expect parsed.entries.keys().filter(name => parsed.entries[name].is_confidential)
+    == ["treasurer", "ann", "carl"]
+}
+
 test "a long list of members or targets is kept whole" {
   names = List.filled_by(20_000, i => parse_name("p{i}"))
   listed = names.join(" ")
@@ -62,6 +69,8 @@ fn mistake_in(line: Str) -> Mistake? {
 test "a mistake is reported with its line" {
   expect mistake_in(each("person", "person a: b", "team a: ann", "role a b: ann", "role a", ":"))
     == :bad_line
+  expect mistake_in(each("confidential", "confidential # ann", "confidential: ann")) == :bad_line
+  expect mistake_in("confidential ann bob") == :undefined("bob")
   expect mistake_in("role Ann: ann") == :defined_twice("ann")
   expect mistake_in("role boss: anne") == :undefined("anne")
   expect mistake_in("forward bob 2027-01-01: ann") == :undefined("bob")
@@ -85,7 +94,7 @@ test "a damaged file is read or refused, and never crashes the parser" (at: u16,
   var damaged = copy sample.bytes
   damaged[Int(at) % sample.size] = byte
   _ = parse(damaged.utf8_lossy()) catch e {
-    expect 1 <= e.line_number <= 10
+    expect 1 <= e.line_number <= 11
     return
   }
 }
