@@ -18,7 +18,12 @@ pub data Plan {
   desks: List<Route>,
   passed_over: List<Name>,
   dead_ends: List<DeadEnd>,
+  is_personal: Bool = false,
 }
+
+pub Plan is Json { omits_defaults = true }
+
+spec fn Plan.terms(self) -> Terms { Terms { day: @day, is_personal: @is_personal } }
 
 // Whether these are exactly the people who get a copy by this plan.
 pub spec fn Plan.is_for(self, people: [Name]) -> Bool {
@@ -43,15 +48,27 @@ pub fn Plan.tray(self) -> Tray {
 }
 
 // `file_name` is the scan's name, both in the letter's folder and on each desk. `addresses` and
-// `plan` are for its current trip, and `earlier` has the trips from which it returned.
+// `plan` are for its current trip, and `earlier` has the trips from which it returned. `is_marked`
+// says that a clerk gave it `--personal`.
 pub data Letter {
   file_name: Text,
   addresses: List<Name>,
   plan: Plan? = none,
   earlier: List<Plan> = [],
+  is_marked: Bool = false,
 }
 
-pub Letter is Json { is_saved = true }
+// Defaults are left out, so a deliverer from before personal letters can still read an ordinary
+// one. It refuses a personal one, whose fields it doesn't know.
+pub Letter is Json {
+  is_saved = true
+  omits_defaults = true
+}
+
+// A letter is personal once a clerk has marked it, or the rules have made a trip of it personal.
+pub fn Letter.is_personal(self) -> Bool {
+  @is_marked or @plan?.is_personal == true or @earlier.any(trip => trip.is_personal)
+}
 
 spec fn Letter.has_reached(self, person: Name) -> Bool {
   any trip in @earlier {
@@ -69,13 +86,13 @@ pub fn Letter.plan_trip(self, edition: Edition, day: Date) -> Plan {
 
   // Apart from those who've had it, the letter goes to exactly the desks that the rules lead to.
   claim every desk in result.desks {
-    edition.rules.step(desk.end, Terms { day, is_personal: false }) is :desk(_)
-      and routing.is_true_route(edition.rules, @addresses, Terms { day, is_personal: false }, desk)
+    edition.rules.step(desk.end, result.terms()) is :desk(_)
+      and routing.is_true_route(edition.rules, @addresses, result.terms(), desk)
   }
 
   claim every way: Route {
-    if routing.is_true_route(edition.rules, @addresses, Terms { day, is_personal: false }, way)
-        and edition.rules.step(way.end, Terms { day, is_personal: false }) is :desk(_) {
+    if routing.is_true_route(edition.rules, @addresses, result.terms(), way)
+        and edition.rules.step(way.end, result.terms()) is :desk(_) {
       @has_reached(way.end) or any desk in result.desks { desk.end == way.end }
     }
   }
@@ -83,18 +100,19 @@ pub fn Letter.plan_trip(self, edition: Edition, day: Date) -> Plan {
   claim every person in result.passed_over { @has_reached(person) }
 
   // It keeps every dead end. If the letter can get stuck anywhere, it returns to the mailroom.
-  claim if routing.route(edition.rules, @addresses, Terms { day, is_personal: false }) returns all {
+  claim if routing.route(edition.rules, @addresses, result.terms()) returns all {
     result.dead_ends == all.dead_ends
   }
 
   claim every way: Route {
-    if routing.is_true_route(edition.rules, @addresses, Terms { day, is_personal: false }, way)
-        and routing.is_stuck(edition.rules, Terms { day, is_personal: false }, way.end) {
+    if routing.is_true_route(edition.rules, @addresses, result.terms(), way)
+        and routing.is_stuck(edition.rules, result.terms(), way.end) {
       result.tray() is :returned
     }
   }
 
-  found = routing.route(edition.rules, @addresses, Terms { day, is_personal: false })
+  terms = edition.rules.terms_for(@addresses, day, @is_personal())
+  found = routing.route(edition.rules, @addresses, terms)
   served = Set.of(@earlier.flat_map(trip => trip.recipients()))
   desks = found.desks.filter(desk => not served.has(desk.end))
 
@@ -111,6 +129,7 @@ pub fn Letter.plan_trip(self, edition: Edition, day: Date) -> Plan {
     desks,
     passed_over: found.desks.map(desk => desk.end).filter(person => served.has(person)),
     dead_ends: found.dead_ends,
+    is_personal: terms.is_personal,
   }
 }
 

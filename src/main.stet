@@ -20,17 +20,21 @@ data Options {
 }
 
 type Command =
-  | rules(file: cli.File)                     // check a rules file, and put it in force
-  | route(address: Addresses, RouteOptions)   // show where a letter would go
+  | rules(file: cli.File)  // check a rules file, and put it in force
+  | route(address: Addresses, RouteOptions)  // show where a letter would go
   | post(scan: cli.File, address: Addresses)  // put a letter in the spool, and print its id
-  | deliver(DeliverOptions)                   // deliver the letters in the spool
-  | resend(id: Text, address: List<Text>)     // send a returned letter out again
+  | deliver(DeliverOptions)  // deliver the letters in the spool
+  | resend(id: Text, address: List<Text>, SendOptions)  // send a returned letter out again
 
 type Addresses = List<Text> where it.size > 0
 
 data RouteOptions {
   on: Date?,       // the day to route it on, if not today
   personal: Bool,  // route it as a personal letter, which is never forwarded
+}
+
+data SendOptions {
+  personal: Bool,  // mark the letter as personal, so that it's never forwarded
 }
 
 data DeliverOptions {
@@ -67,7 +71,8 @@ fn run(path: Path, command: Command) -> u8 {
     :route(addresses, options) => show_route(Office.open(path), parse_names(addresses), options)
     :post(scan, addresses) => post(Office.open(path), scan, parse_names(addresses))
     :deliver(options) => deliver(path, options)
-    :resend(id, addresses) => resend(Office.open(path), id, parse_names(addresses))
+    :resend(id, addresses, options) =>
+      resend(Office.open(path), id, parse_names(addresses), options)
   }
 }
 
@@ -108,8 +113,8 @@ fn deliver(path: Path, options: DeliverOptions) -> u8 {
   0
 }
 
-fn resend(office: Office, id: Str, addresses: [Name]) -> u8 {
-  posting.resend(office, id, addresses)
+fn resend(office: Office, id: Str, addresses: [Name], options: SendOptions) -> u8 {
+  posting.resend(office, id, addresses, options.personal)
   Console.print("{id} is back in the spool")
   0
 }

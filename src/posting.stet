@@ -67,7 +67,7 @@ pub NotReturned is Shown {
 
 // Sends a returned letter out again. Posting its scan anew would give a second copy to everyone
 // whom it did reach.
-pub fn resend(office: Office, id: Str, addresses: [Name]) {
+pub fn resend(office: Office, id: Str, addresses: [Name], is_personal: Bool) {
   // The record that's saved is ready for a new plan, and forgets nobody who has had the letter.
   claim before Letter.save(saved, _) {
     last Letter.load returned found
@@ -83,6 +83,7 @@ pub fn resend(office: Office, id: Str, addresses: [Name]) {
   held = office.claim_letter(Tray.returned, id, forever) else fail NotReturned { id }
   var letter = Letter.load(held.folder)
   letter.readdress(addresses)
+  if is_personal { letter.is_marked = true }
   letter.save(held.folder)
 
   _intake = office.lock_intake()

@@ -7,7 +7,8 @@ pub fn text(letter: Letter, plan: Plan) -> Text {
 }
 
 fn describe_trip(plan: Plan) -> Text {
-  var out = "Addressed to {plan.addresses.join(", ")}\n"
+  addressed = if plan.is_personal { "Addressed personally" } else { "Addressed" }
+  var out = "{addressed} to {plan.addresses.join(", ")}\n"
   out.add("Routed on {plan.day} by rules {plan.version}\n")
   for desk in plan.desks { out.add("  to {desk.end}: {desk.describe()}\n") }
   for person in plan.passed_over { out.add("  already had it: {person}\n") }
