@@ -20,11 +20,16 @@ data Options {
 }
 
 type Command =
-  | rules(file: cli.File)  // check a rules file, and put it in force
-  | route(address: Addresses, RouteOptions)  // show where a letter would go
-  | post(scan: cli.File, address: Addresses)  // put a letter in the spool, and print its id
-  | deliver(DeliverOptions)  // deliver the letters in the spool
-  | resend(id: Text, address: List<Text>, SendOptions)  // send a returned letter out again
+  // check a rules file, and put it in force
+  | rules(file: cli.File)
+  // show where a letter would go
+  | route(address: Addresses, RouteOptions)
+  // put a letter in the spool, and print its id
+  | post(scan: cli.File, address: Addresses, SendOptions)
+  // deliver the letters in the spool
+  | deliver(DeliverOptions)
+  // send a returned letter out again
+  | resend(id: Text, address: List<Text>, SendOptions)
 
 type Addresses = List<Text> where it.size > 0
 
@@ -69,7 +74,8 @@ fn run(path: Path, command: Command) -> u8 {
   match command {
     :rules(file) => install_rules(path, file.path())
     :route(addresses, options) => show_route(Office.open(path), parse_names(addresses), options)
-    :post(scan, addresses) => post(Office.open(path), scan, parse_names(addresses))
+    :post(scan, addresses, options) =>
+      post(Office.open(path), scan, parse_names(addresses), options)
     :deliver(options) => deliver(path, options)
     :resend(id, addresses, options) =>
       resend(Office.open(path), id, parse_names(addresses), options)
@@ -93,9 +99,9 @@ fn show_route(office: Office, addresses: [Name], options: RouteOptions) -> u8 {
   if found.dead_ends.is_empty() { 0 } else { 1 }
 }
 
-fn post(office: Office, scan: cli.File, addresses: [Name]) -> u8 {
+fn post(office: Office, scan: cli.File, addresses: [Name], options: SendOptions) -> u8 {
   (whole, last_name) = scan.text().cut_last('/')
-  posted = posting.post(office, scan.path(), last_name else whole, addresses)
+  posted = posting.post(office, scan.path(), last_name else whole, addresses, options.personal)
   if posted.found_in is some(tray) {
     Log.line("mailroom: this letter was posted before, and is in {tray.name}/")
   }

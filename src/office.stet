@@ -78,6 +78,16 @@ pub fn Office.find(self, id: Str) -> Tray? {
   none
 }
 
+// Opens a letter's folder, which then stays open wherever the letter moves. It searches as `find`
+// does, so call this with the intake locked too.
+pub fn Office.open_letter(self, id: Str) -> io.Folder {
+  for tray in Tray.all {
+    return @top.subfolder(tray.path_of(id)) catch io.Error { reason: :missing, .. } { continue }
+  }
+
+  fail @top.error(Tray.delivered.path_of(id), :missing)
+}
+
 // A letter that's locked for this process. The kernel lets go of it when the process ends, however
 // that happens, so a claim is never stale and never has to be timed out.
 pub type Claim { pub readonly folder: io.Folder, lock: io.Lock }

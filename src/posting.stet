@@ -18,25 +18,48 @@ const max_kept_name_bytes = 230
 // `found_in` is where the letter already was, if it had been posted before.
 pub data Posted { id: Text, found_in: Tray? }
 
-// A letter's id is a hash of all that's posted. So a scanner that can't tell whether its post went
-// through can repeat it, and nobody gets the letter twice.
-pub fn post(office: Office, scan_path: Path, scan_name: Str, addresses: [Name]) -> Posted {
+// A letter's id is a hash of all that's posted, except whether it's personal. So a scanner that
+// can't tell whether its post went through can repeat it, and nobody gets the letter twice.
+pub fn post(
+  office: Office,
+  scan_path: Path,
+  scan_name: Str,
+  addresses: [Name],
+  is_personal: Bool,
+) -> Posted {
   // A letter enters the spool only if its id wasn't found in any tray.
   claim before io.Folder.rename_new(_, _, to, _, _) {
     last Office.find(_, id) returned none and to == Tray.spool.path_of(id)
   }
 
   scan = Scan.open(scan_path)
-  _intake = office.lock_intake()
-  post_by_draft(office, scan, scan_name, addresses) catch e {
+  intake = office.lock_intake()
+  posted = post_by_draft(office, scan, scan_name, addresses, is_personal) catch e {
     // A draft that filled the disk would stop all deliveries. `e` is the failure to report.
     office.top.remove_tree(draft_path) catch _ {}
     fail e
   }
+
+  if is_personal and posted.found_in is not none {
+    folder = office.open_letter(posted.id)
+
+    // A resend holds its letter while it waits for the intake, so waiting for a letter with the
+    // intake locked could hang both.
+    drop(intake)
+    make_personal(folder)
+  }
+
+  posted
 }
 
 // Call this with the intake locked.
-fn post_by_draft(office: Office, scan: Scan, scan_name: Str, addresses: [Name]) -> Posted {
+fn post_by_draft(
+  office: Office,
+  scan: Scan,
+  scan_name: Str,
+  addresses: [Name],
+  is_personal: Bool,
+) -> Posted {
   office.top.remove_tree(draft_path)  // A post that was killed may have left one.
   office.top.make_folders(draft_path, private_mode)
   draft = office.top.subfolder(draft_path)
@@ -52,11 +75,36 @@ fn post_by_draft(office: Office, scan: Scan, scan_name: Str, addresses: [Name]) 
     return Posted { id, found_in: tray }
   }
 
-  letter = Letter { file_name: file_name_for(id, scan_name), addresses }
+  letter = Letter { file_name: file_name_for(id, scan_name), addresses, is_marked: is_personal }
   draft.rename(unnamed_scan, letter.file_name)
   letter.save(draft)
   office.top.rename_new(draft_path, Tray.spool.path_of(id))
   Posted { id, found_in: none }
+}
+
+pub data AlreadyOrdinary {}
+
+pub AlreadyOrdinary is Shown {
+  fn text(self) -> LogLine { "it has already gone out as an ordinary letter" }
+}
+
+// Makes a letter that was posted before personal, unless it has gone out as an ordinary one.
+fn make_personal(folder: io.Folder) {
+  // Only a letter that needs the mark is locked, since deliverers pass over one that's locked.
+  if needs_mark(Letter.load(folder)) {
+    _lock = folder.lock()
+    letter = Letter.load(folder)  // Whoever held the lock may have routed or marked it.
+    if needs_mark(letter) { Letter { ..letter, is_marked: true }.save(folder) }
+  }
+
+  folder.sync()  // Whoever else made it personal may have been killed before this sync.
+}
+
+// Fails if it's too late for the mark.
+fn needs_mark(letter: Letter) -> Bool {
+  if letter.is_personal() { return false }
+  if letter.plan is not none or not letter.earlier.is_empty() { fail AlreadyOrdinary {} }
+  true
 }
 
 pub data NotReturned { id: Text }
