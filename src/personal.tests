@@ -1,8 +1,12 @@
 // Personal letters, from the command line to the desks.
-import server/scenarios { CommandResult, read_file, write_file }
+import io
+import tasks
+import server/scenarios {
+  CommandResult, main_host, power_loss, read_file, start_command, wait, write_file,
+}
 import ./scene {
-  bill, current_version, holders, install, mailroom, names_in, post_bill, refusal, succeed, today,
-  with_office,
+  bill, current_version, holders, install, mailroom, names_in, post_bill, refusal, stall, succeed,
+  today, with_office,
 }
 
 // Dora covers for Carl, who'll be back, and Eve for Fred, who won't.
@@ -214,5 +218,140 @@ test "a payslip that's marked late returns, and then waits for someone who'll be
 
     expect succeed("resend {id} ann") == "{id} is back in the spool\n"
     expect succeed("deliver") == "{id} delivered to 1 desk\n" and holders() == "ann"
+  })
+}
+
+const mark_the_bill = "post bill.pdf treasurer --personal"
+
+// Stet's locks log a line when they've waited for long, as they do behind a stalled command.
+fn without_lock_note(result: CommandResult) -> CommandResult {
+  lines = result.stderr.lines().filter(line => not line.starts_with("waiting for the lock on "))
+  CommandResult { ..result, stderr: lines.map(line => "{line}\n").join("") }
+}
+
+// Runs two commands, either of which stalls at any point while the other runs. If the stalled one
+// ends before that point, the other runs after it.
+fn overlap(one: Str, other: Str) -> (CommandResult, CommandResult) {
+  is_swapped = each(false, true)
+  (first, second) = if is_swapped { (other, one) } else { (one, other) }
+  (stalled, interlude) = stall(first, () => mailroom(second))
+  meanwhile = without_lock_note(interlude else mailroom(second))
+  if is_swapped { (meanwhile, stalled) } else { (stalled, meanwhile) }
+}
+
+test "however a late mark and a deliverer overlap, post's answer says who gets the letter"
+    with scenarios {
+  with_absences(() => {
+    id = post_bill("treasurer")
+    (marked, delivered) = overlap(mark_the_bill, "deliver")
+    expect (delivered.exit_code, delivered.stderr) == (0, "")
+
+    _ = succeed("deliver")
+    expect (marked, holders())
+      == if marked.exit_code == 0 {
+        (posted_before(id, "spool"), "carl")
+      } else {
+        (too_late(), "dora")
+      }
+  })
+}
+
+test "however a repeated post and a resend overlap, neither hangs, and no mark is lost"
+    with scenarios {
+  with_absences(() => {
+    mark = each("", "--personal")
+    (id, addresses, _) = letter_at(:returned, mark)
+    (marked, resent) = overlap("post bill.pdf {addresses} --personal", "resend {id} fred")
+    expect resent == CommandResult { stdout: "{id} is back in the spool\n" }
+    if mark == "" {
+      expect marked == too_late()
+    } else {
+      expect marked == posted_before(id, "returned") or marked == posted_before(id, "spool")
+    }
+
+    _ = succeed("deliver")
+    expect holders() == if mark == "" { "ann dora eve" } else { "ann carl" }
+  })
+}
+
+test "a stalled mark undoes nothing, though its letter goes out, returns and is resent"
+    with scenarios {
+  with_absences(() => {
+    id = post_bill("treasurer nobody")
+    (marked, _) = stall("post bill.pdf treasurer nobody --personal", () => {
+      _ = succeed("deliver")
+      if names_in("returned") == [id] { _ = succeed("resend {id}") }
+    })
+
+    _ = succeed("deliver")
+    expect names_in("returned") == [id]
+    expect (marked, holders())
+      == if marked.exit_code == 0 {
+        (posted_before(id, "spool"), "carl")
+      } else {
+        (too_late(), "dora")
+      }
+  })
+}
+
+test "a mark that waits for a deliverer holds up no other post or resend" with scenarios {
+  with_absences(() => {
+    (returned, _, _) = letter_at(:returned, "")
+    id = post_bill("treasurer")
+    poster = main_host().run_function(() => {
+      _held = io.lock("office/spool/{id}/")
+      waiting = start_command("office {mark_the_bill}")
+      wait(1s)
+      expect start_command("office resend {returned}").wait_for_exit(1s) == 0
+      expect start_command("office post bill.pdf ann").wait_for_exit(1s) == 0
+      expect waiting.stdout() == ""
+      waiting
+    })
+
+    expect poster.wait_for_exit(10s) == 0 and poster.stdout() == "{id}\n"
+  })
+}
+
+test "post --personal doesn't wait for whoever holds a letter that's been routed" with scenarios {
+  with_absences(() => {
+    mark = each("", "--personal")
+    (id, addresses, tray) = letter_at(each(Stage.all), mark)
+    main_host().run_function(() => {
+      _held = io.lock("office/{tray}/{id}/")
+      poster = start_command("office post bill.pdf {addresses} --personal")
+      expect poster.wait_for_exit(1s) == if mark == "" { 1 } else { 0 }
+    })
+  })
+}
+
+test "a mark that succeeds outlasts a power cut, however the command before it ended"
+    with scenarios {
+  set_time_limit(120s)
+  with_absences(() => {
+    _ = post_bill("treasurer")
+    install("{absences}\nconfidential treasurer")
+    earlier = each(mark_the_bill, "deliver")
+    _ = simulate(() => mailroom(earlier))
+    expect mailroom(mark_the_bill).exit_code == 0
+
+    power_loss()
+    install(absences)
+    _ = succeed("deliver")
+    expect holders() == "carl"
+  })
+}
+
+test "marks race plain posts, deliverers and a resend, while anything fails" with scenarios {
+  set_time_limit(120s)
+  with_absences(() => {
+    id = post_bill("treasurer fred")
+    post = "post bill.pdf treasurer fred"
+    commands = ["{post} --personal", "deliver", post, "resend {id}", "{post} --personal", "deliver"]
+    results = simulate(() => tasks.map_index(commands.size, i => mailroom(commands[i])))
+
+    _ = succeed("deliver")
+    if results[0].exit_code == 0 or results[4].exit_code == 0 or holders() != "dora eve" {
+      expect holders() == "carl" and read_file("office/returned/{id}/{id}-bill.pdf") == bill
+    }
   })
 }
