@@ -17,3 +17,25 @@ id=$("$PROGRAM" office post memo.txt everyone p1)
 test "$("$PROGRAM" office deliver)" = "$id delivered to 66,000 desks"
 test "$(find office/desks -type f -perm 444 -size "$(wc -c < memo.txt)c" | wc -l)" = "$people"
 test "$(grep -c '^  to ' "office/delivered/$id/receipt.txt")" = "$people"
+
+# A personal letter reaches them all too, though each is away, and p1 by 100,800 forwards that
+# adjoin. Those are written latest first.
+{
+  seq -f 'forward p%g 2000-01-01..2999-12-31: p2' "$people"
+  awk 'BEGIN {
+    for (year = 3299; year >= 3000; year--) for (month = 12; month >= 1; month--) {
+      next_month = month == 12 ? sprintf("%d-01", year + 1) : sprintf("%d-%02d", year, month + 1)
+      printf "forward p1 %d-%02d-28..%s-01: p2\n", year, month, next_month
+      for (day = 27; day >= 1; day--) printf "forward p1 %d-%02d-%02d: p2\n", year, month, day
+    }
+  }'
+} >> rules.txt
+
+echo 'Your pension has changed.' > pension.txt
+"$PROGRAM" office rules rules.txt > /dev/null
+id=$("$PROGRAM" office post pension.txt everyone p1 --personal)
+test "$("$PROGRAM" office deliver)" = "$id delivered to 66,000 desks"
+receipt=office/delivered/$id/receipt.txt
+grep -qxF '  to p1: p1 (back on 3300-01-02)' "$receipt"
+test "$(grep -c '(back on 3000-01-01)$' "$receipt")" = $((people - 1))
+test "$("$PROGRAM" office post pension.txt everyone p1 --personal 2> /dev/null)" = "$id"
