@@ -110,7 +110,14 @@ fn Entry.first_day_in(self, day: Date) -> Date? {
   }
 
   var back = day
-  for forward in @forwards.sorted_by(forward => forward.first_day) {
+  in_order = @forwards.sorted_by(forward => forward.first_day)
+  for at, forward in in_order {
+    invariant day <= back and every other: Date {
+      if day <= other and other < back { @is_away(other) }
+    }
+
+    invariant every earlier in in_order[..at] { not earlier.covers(back) }
+
     if forward.applies_on(back) { back = try forward.last_day?.plus_days(1) }
   }
 
