@@ -62,6 +62,11 @@ pub fn Deliverer.deliver(edit self, id: Str) -> Outcome {
 
   claim before copies.prepare(_, _, _) { Letter.save never called }
 
+  // A personal letter stays so.
+  claim before Letter.save(saved, _) {
+    last Letter.load returned found and if found.is_personal() { saved.is_personal() }
+  }
+
   // No copy goes out until a plan is saved, and they go to just the people in that plan.
   claim before copies.hand_over(_, _, scan, people) {
     last Letter.load returned found

@@ -67,6 +67,11 @@ pub Letter is Json {
 
 // A letter is personal once a clerk has marked it, or the rules have made a trip of it personal.
 pub fn Letter.is_personal(self) -> Bool {
+  claim result
+    == (@is_marked
+      or (@plan is some(plan) and plan.is_personal)
+      or any trip in @earlier { trip.is_personal })
+
   @is_marked or @plan?.is_personal == true or @earlier.any(trip => trip.is_personal)
 }
 
@@ -80,13 +85,35 @@ pub fn Letter.plan_trip(self, edition: Edition, day: Date) -> Plan {
   // It records the rules and the day that it follows.
   claim result.version == edition.version and result.day == day and result.addresses == @addresses
 
+  // The trip is personal just if the letter is already, or these rules list one of its addresses.
+  claim result.is_personal
+    == (@is_personal() or any name in @addresses { edition.rules.is_confidential(name) })
+
+  // Personal mail reaches nobody but those it's meant for, and no desk where it would never be
+  // read.
+  claim if result.is_personal {
+    every desk in result.desks {
+      routing.is_by_membership(edition.rules, @addresses, desk)
+        and not edition.rules.is_away_for_good(desk.end, day)
+    }
+  }
+
+  // If it's for someone who isn't coming back, it returns to the mailroom.
+  claim every way: Route {
+    if result.is_personal
+        and routing.is_true_route(edition.rules, @addresses, result.terms(), way)
+        and edition.rules.is_away_for_good(way.end, day) {
+      result.tray() is :returned
+    }
+  }
+
   // Nobody is listed twice, on this trip or across trips.
   claim routing.is_one_each(result.desks)
   claim every desk in result.desks { not @has_reached(desk.end) }
 
   // Apart from those who've had it, the letter goes to exactly the desks that the rules lead to.
   claim every desk in result.desks {
-    edition.rules.step(desk.end, result.terms()) is :desk(_)
+    edition.rules.step(desk.end, result.terms()) == :desk(desk.back_on)
       and routing.is_true_route(edition.rules, @addresses, result.terms(), desk)
   }
 
@@ -156,6 +183,9 @@ pub fn Letter.load(folder: io.Folder) -> Letter {
 }
 
 pub fn Letter.save(self, folder: io.Folder) {
+  // No personal letter is left with an ordinary plan, which the next deliverer would carry out.
+  proved require if @is_personal() and @plan is some(plan) { plan.is_personal }
+
   // The record is durable, and reads back as this very letter.
   claim if succeeds {
     last io.Folder.save(_, name, contents, _, durable) returned _

@@ -32,6 +32,17 @@ pub fn post(
     last Office.find(_, id) returned none and to == Tray.spool.path_of(id)
   }
 
+  // If it's to be personal, success means that it was saved as that, or was found to be already.
+  claim if is_personal and succeeds {
+    (last Letter.save(saved, _) returned _ and saved.is_personal())
+      or (Letter.save never called and last Letter.load returned found and found.is_personal())
+  }
+
+  // A plain post saves only a new, ordinary letter, so it can't take a mark off.
+  claim before Letter.save(saved, _) {
+    is_personal or (last Office.find returned none and not saved.is_personal())
+  }
+
   scan = Scan.open(scan_path)
   intake = office.lock_intake()
   posted = post_by_draft(office, scan, scan_name, addresses, is_personal) catch e {
@@ -90,6 +101,22 @@ pub AlreadyOrdinary is Shown {
 
 // Makes a letter that was posted before personal, unless it has gone out as an ordinary one.
 fn make_personal(folder: io.Folder) {
+  // It adds the mark and nothing else, to a letter that's never been routed.
+  claim before Letter.save(saved, _) {
+    last Letter.load returned found
+      and found.plan is none
+      and found.earlier.is_empty()
+      and saved == Letter { ..found, is_marked: true }
+  }
+
+  // It refuses only a letter that has been routed and isn't personal.
+  claim if fails AlreadyOrdinary {
+    Letter.save never called
+      and last Letter.load returned found
+      and not found.is_personal()
+      and (found.plan is not none or not found.earlier.is_empty())
+  }
+
   // Only a letter that needs the mark is locked, since deliverers pass over one that's locked.
   if needs_mark(Letter.load(folder)) {
     _lock = folder.lock()
@@ -123,6 +150,11 @@ pub fn resend(office: Office, id: Str, addresses: [Name], is_personal: Bool) {
       and saved.file_name == found.file_name
       and saved.earlier
         == found.earlier + if found.plan is some(finished) { [finished] } else { [] }
+  }
+
+  // It's personal just if it was, or is being marked now.
+  claim before Letter.save(saved, _) {
+    last Letter.load returned found and saved.is_personal() == (found.is_personal() or is_personal)
   }
 
   // Only then does the letter go back in the spool.

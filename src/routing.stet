@@ -27,6 +27,13 @@ pub spec fn is_true_route(rules: Rules, addresses: [Name], terms: Terms, way: Ro
   }
 }
 
+// Whether this route leads from one of the addresses only through groups, to their own members.
+pub spec fn is_by_membership(rules: Rules, addresses: [Name], way: Route) -> Bool {
+  addresses.has(name_at(way, 0)) and every at, hop in way.via {
+    rules.is_member(name_at(way, at + 1), hop.name) and not hop.is_forward
+  }
+}
+
 spec fn name_at(way: Route, at: Int) -> Name {
   if 0 <= at < way.via.size { way.via[at].name } else { way.end }
 }

@@ -35,7 +35,15 @@ pub data Rules { entries: Map<Name, Entry> }
 // What a letter is routed on, besides the rules. A personal letter follows no forward.
 pub data Terms { day: Date, is_personal: Bool }
 
-spec fn Rules.is_confidential(self, name: Name) -> Bool {
+pub spec fn Rules.is_member(self, member: Name, group: Name) -> Bool {
+  @entries.get(group) is some(entry) and entry.kind is :group(members) and members.has(member)
+}
+
+pub spec fn Rules.is_away_for_good(self, name: Name, day: Date) -> Bool {
+  @entries.get(name) is some(entry) and entry.is_away_for_good(day)
+}
+
+pub spec fn Rules.is_confidential(self, name: Name) -> Bool {
   @entries.get(name) is some(entry) and entry.is_confidential
 }
 
@@ -139,10 +147,7 @@ pub fn Rules.step(self, name: Name, terms: Terms) -> Step {
   // A receipt says "away", "away with no last day" and "no such name" just when that's so.
   claim (result is :forward(_))
     == (not terms.is_personal and @entries.get(name) is some(entry) and entry.is_away(terms.day))
-  claim (result is :away_for_good)
-    == (terms.is_personal
-      and @entries.get(name) is some(entry)
-      and entry.is_away_for_good(terms.day))
+  claim (result is :away_for_good) == (terms.is_personal and @is_away_for_good(name, terms.day))
   claim (result is :unknown) == not @entries.has(name)
 
   // It says "back on" just of someone who's away, with the first later day that they aren't.
