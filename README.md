@@ -41,14 +41,47 @@ mailroom office deliver
 ls office/desks/*
 ```
 
+## Personal letters
+A personal letter is never forwarded. Carl is on holiday here, and Dora covers for him, but his
+payslip waits on his own desk.
+```sh
+cat > rules.txt <<END
+person carl dora
+role treasurer: carl
+forward carl 2027-01-04..2027-01-17: dora
+END
+echo 'Pay for January.' > pay.txt
+
+mailroom office rules rules.txt
+id=$(mailroom office post pay.txt treasurer --personal)
+mailroom office deliver
+cat office/delivered/$id/receipt.txt
+```
+```text
+Receipt for d610f49581496bc5db72-pay.txt
+
+Addressed personally to treasurer
+Routed on 2027-01-09 by rules 5d56965f1d0be21d
+  to carl: treasurer > carl (back on 2027-01-18)
+Outcome: delivered to 1 desk
+```
+- A letter also becomes personal if the rules that route it list one of its addresses as
+  `confidential`. A listed name that's only reached on the way doesn't count. Once it's personal, it
+  stays so on every later trip.
+- Someone is back on the first later day that none of their forwards covers. A group that'll be back
+  passes the letter to its own members. A person or a group with no such day is a dead end, `away
+  with no last day`, so the letter returns.
+- If you forgot the mark, repeat the post with `--personal`. Once the letter has been routed as an
+  ordinary one, that's too late: `post` says so, prints no id and exits with 1.
+
 ## Commands
 | `mailroom OFFICE …` | What it does |
 |-|-|
 | `rules FILE` | Checks the rules and puts them in force. The first time, it creates the office. |
-| `route ADDRESS... [--on DAY]` | Shows where a letter would go. It exits with 1 if there's a dead end. |
-| `post SCAN ADDRESS...` | Copies a scan into the spool, and prints the letter's id. It's safe to repeat. |
+| `route ADDRESS... [--on DAY] [--personal]` | Shows where a letter would go. It exits with 1 if there's a dead end. |
+| `post SCAN ADDRESS... [--personal]` | Copies a scan into the spool, and prints the letter's id. It's safe to repeat. |
 | `deliver [--watch]` | Delivers what's in the spool, and with `--watch` whatever arrives. Run as many as you like, and kill them when you like. |
-| `resend ID [ADDRESS...]` | Puts a returned letter back in the spool, with new addresses if you give any. |
+| `resend ID [ADDRESS...] [--personal]` | Puts a returned letter back in the spool, with new addresses if you give any. |
 
 A command exits with 1 if it fails, and with 2 for a wrong command line. `deliver` fails if trouble
 kept a letter in the spool, but not because one was returned. It prints a held-up letter's dead ends
@@ -59,7 +92,8 @@ at once, but the summary and the receipt wait until the letter is finished.
 |-|-|
 | `person NAME...` | Each has a desk. |
 | `role NAME: NAME...`, `department …`, `group …` | Its mail goes to its members, who may be other groups. |
-| `forward NAME DAYS: NAME...` | On those days, a person's or a group's mail goes to the others instead. |
+| `forward NAME DAYS: NAME...` | On those days, a person's or a group's ordinary mail goes to the others instead. |
+| `confidential NAME...` | A letter that's addressed to any of them is personal. |
 
 DAYS is `2027-01-04`, `2027-01-04..2027-01-15` (both included) or `2027-01-04..`, in the deliverer's
 local time. A name is ASCII letters, digits and `._-`, and case doesn't matter. `#` starts a comment.
@@ -95,16 +129,29 @@ files are dated by a clock that's behind.
 
 ## What's proved
 **Who gets a letter**
-- Mail for a name goes to all the targets of its forwards that cover the day. With no such forward,
-  it goes to all of a group's members, or stays at a person's desk. It goes nowhere else.
+- Ordinary mail for a name goes to all the targets of its forwards that cover the day. With no such
+  forward, it goes to all of a group's members, or stays at a person's desk. It goes nowhere else.
+- Personal mail goes to all of a group's members, or stays at a person's desk, unless that name is
+  away on every day from then on. It goes nowhere else.
 - A letter's plan lists exactly the desks that those steps lead to, each once and with a true route,
   apart from the people who were on one of its earlier trips. A resend forgets no trip.
+
+**Personal letters**
+- A trip is personal just if the letter was marked, an earlier trip was personal, or its rules list
+  one of its addresses. Its plan then reaches people only as addresses or as members of groups.
+- If it reaches a name that's away with no last day, its plan returns it to the mailroom. For anyone
+  else in the plan who's away, it has the first later day that none of their forwards covers.
+- No command reads a personal letter and saves it as an ordinary one, or with an ordinary plan. A
+  resend makes one personal just if it's given `--personal`.
+- `post --personal` succeeds only if it saved the letter as personal, or read that it was already. It
+  marks an earlier post only if it read that it had never been routed, and changes nothing else in
+  it. It says that it's too late only of a letter that it read as routed and not personal.
 
 **Loops and other dead ends**
 - If a letter reaches any name from which no desk can be reached, its plan has a dead end and
   returns it to the mailroom, whoever else gets a copy. So does a plan that reaches nobody.
 - Of the names that it reaches, each one on a loop with no real recipient is listed in a loop, and
-  each unknown name and empty group is listed as that.
+  each unknown name, empty group and name that's away with no last day is listed as that.
 - Each dead end has a true route, and no desk can be reached from where that ends.
 
 **What a deliverer does with the plan**
@@ -135,10 +182,14 @@ version of the rules still matches its hash when it's loaded.
   disk errors and races, while recipients delete their mail and the rules change. They also stall
   `deliver`, `post` and `resend` before each file operation, while others move the letter. Scripts
   race and kill real deliverers, and send one letter to 66,000 desks.
-- **Reading the rules file,** keeping its versions, and finding today's date.
+- **That a late mark holds, and hangs nothing,** whatever else is running. That takes the locks and
+  the syncs too. Simulations stall `post --personal`, `deliver` and `resend` against each other, and
+  cut the power. A script races real ones.
+- **Reading the command line and the rules file,** keeping the rules' versions, and finding today's date.
 - **The text** of receipts and messages, and when they're printed, as for a held-up letter.
 - **That each route is a shortest one,** and that a loop's report names just that loop. Both are
-  compared with a slow model, on up to 40 names.
+  compared with a slow model, on up to 40 names, for ordinary letters. Personal ones use the same
+  search.
 - **Refusing a scan** that's still being written or changes before it's copied whole, the five
   seconds' wait, and clearing away the draft of a post that fails.
 - **The addresses** that `post` and `resend` give a letter.
