@@ -163,6 +163,7 @@ pub fn hand_over(
 
   var failures = List<io.Error>(), ready = List<Name>()
   for at, person in people {
+    // Unless a desk has refused, nobody whose copy is still waiting has been left out.
     invariant if failures.is_empty() {
       every earlier in people[..at] { was_gone(earlier) or ready.has(earlier) }
     }

@@ -100,8 +100,6 @@ proof fn route_descends(
   claim level[position_of(visits, name_at(circle, at))]
     <= level[position_of(visits, name_at(circle, 1))]
 
-  prove name_at(circle, 0) == circle.end
-
   if at > 1 { route_descends(rules, terms, visits, level, circle, at - 1) }
   prove passes(
     visits,
