@@ -185,7 +185,8 @@ version of the rules still matches its hash when it's loaded.
 - **That a late mark holds, and hangs nothing,** whatever else is running. That takes the locks and
   the syncs too. Simulations stall `post --personal`, `deliver` and `resend` against each other, and
   cut the power. A script races real ones.
-- **Reading the command line and the rules file,** keeping the rules' versions, and finding today's date.
+- **Reading the command line and the rules file,** keeping the rules' versions, and finding today's
+  date.
 - **The text** of receipts and messages, and when they're printed, as for a held-up letter.
 - **That each route is a shortest one,** and that a loop's report names just that loop. Both are
   compared with a slow model, on up to 40 names, for ordinary letters. Personal ones use the same
