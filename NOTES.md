@@ -1,7 +1,10 @@
 # Notes
 
 ## Open questions
-None.
+- Should `readdress` be able to stop a trip that has already put a copy on a desk? It's meant for any
+  letter in the spool, but routing that one as if it had just been posted, with only the new
+  addresses on its receipt, would break rules 1, 4 and 6. So it's refused, and the trip goes on. The
+  other way would be to end the trip there, keep it on the receipt, and start another.
 
 ## Rules that must always hold
 1. Nobody gets a letter twice: not through several groups, not from racing deliverers, and not
@@ -16,10 +19,13 @@ None.
 8. A scan that may still be open isn't posted within five seconds of its last change.
 9. A letter's dead ends are reported, even while a desk holds it up.
 10. The mailroom's scan is never removed by a trip that gave nobody a copy.
-11. Once a letter is personal, it reaches nobody through a forward: not after a restart, a resend or
-    a change of rules.
+11. Once a letter is personal, it reaches nobody through a forward: not after a restart, a resend, a
+    `readdress` or a change of rules.
 12. If `post --personal` succeeds, the letter is personal from then on, whatever else is running.
 13. A personal letter for someone who isn't coming back returns to the mailroom, with its scan.
+14. Once `readdress` has succeeded, no copy goes out by the old addresses, whatever else is running.
+15. A `readdress` that's refused leaves the letter as it was.
+16. No deliverer, post or resend hangs on a `readdress`.
 
 ## Other rules
 - Every folder that the program makes, including those above the office, is 775 at most, whatever the
@@ -29,17 +35,24 @@ None.
   still deliver to a desk that's been given to its owner.
 - A letter's rules and day are fixed when a deliverer saves its plan, and not when it's posted.
 - A resend is a new trip, under the rules of that moment.
+- `readdress` drops a saved plan that has given nobody a copy, and the receipt doesn't show it. If
+  that plan was personal, the letter stays so. Once the plan has given anyone a copy, it refuses.
+- `readdress` changes only the coming trip of a resent letter. Its earlier trips stay on the receipt,
+  and those who had a copy then don't get another.
+- `readdress` waits for whoever holds the letter, and then goes by what they left. If it's killed or
+  the disk fails, the letter has either its old addresses or the new ones, and it's safe to repeat.
 - A letter that's partly unresolvable goes to everyone who can be reached, and also returns.
 - The same scan, under the same file name and to the same addresses, is one letter, for as long as
   its folder is kept in `delivered/` or `returned/`. Any difference makes another letter, except
-  for `--personal`.
+  for `--personal`. The addresses that count are those that it was posted to, and not any that
+  `readdress` or `resend` gave it.
 - A letter counts as routed once a plan of it has been saved, even if a desk holds that trip up, it
   reached nobody, or the letter has been resent since. `post --personal` then refuses it, unless
-  it's personal already.
+  it's personal already. A plan that `readdress` has dropped doesn't count.
 - Only the rules that a letter is routed by can make it personal, and not those in force when it's
   posted or resent.
-- `post --personal` waits for a deliverer only if that holds the letter and hasn't saved its first
-  plan. It holds up no other post or resend meanwhile.
+- `post --personal` waits for a deliverer or a `readdress` only if that holds a letter that doesn't
+  count as routed. It holds up no other post or resend meanwhile.
 - `post` refuses a scan that stays open for writing for two seconds, where it can tell, even if it's
   named through a link. It refuses one that's moved or replaced during that wait, and one that
   changes between then and the end of the copy, as while `post` waits its turn behind another.
@@ -60,11 +73,11 @@ None.
 - The receipt shows one shortest route to each desk, and is written when the letter is finished.
 - A desk that refuses its copy (it's a link, isn't writable or has another file of that name, even
   with the same contents) keeps the letter in the spool, under its saved plan, until it's mended.
-  Other desks get theirs meanwhile. It can't be withdrawn or readdressed in that time.
+  Other desks get theirs meanwhile. It can't be withdrawn in that time.
 - A held-up letter's dead ends are printed whether a desk or a failing disk keeps it, as long as its
   plan could be saved or read. A watcher prints them once for each trip that's held up, and again
   with the summary when it finishes the letter.
-- `deliver` passes over a letter that another deliverer holds, or that `post` is just marking as
-  personal. With `--watch` it tries such letters, and held-up ones, again within five seconds, and
-  reports each trouble once.
+- `deliver` passes over a letter that another deliverer or `readdress` holds, or that `post` is just
+  marking as personal. With `--watch` it tries such letters, and held-up ones, again within five
+  seconds, and reports each trouble once.
 - Once a scan has as many hard links as the disk allows, further desks share a second copy of it.
