@@ -161,7 +161,7 @@ pub fn Letter.plan_trip(self, edition: Edition, day: Date) -> Plan {
 }
 
 // Readies a returned letter for another trip. With no addresses, it keeps the ones that it had.
-pub fn Letter.readdress(edit self, addresses: [Name]) {
+pub fn Letter.ready_for_resend(edit self, addresses: [Name]) {
   // It forgets nobody who has had it.
   claim @earlier
     == if old @plan is some(finished) { old @earlier + [finished] } else { old @earlier }

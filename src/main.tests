@@ -274,7 +274,7 @@ test "a resent letter goes only to those who haven't had it" with scenarios {
   })
 }
 
-test "a letter can be readdressed each time it returns, and only then" with scenarios {
+test "a letter can be resent to new addresses each time it returns, and only then" with scenarios {
   with_office(() => {
     id = post_bill("ann nobody")
     expect mailroom("resend {id}") == refusal("there's no letter {id} in returned/")

@@ -5,8 +5,8 @@ import server/scenarios {
   CommandResult, main_host, power_loss, read_file, start_command, wait, write_file,
 }
 import ./scene {
-  bill, current_version, holders, install, mailroom, names_in, post_bill, refusal, stall, succeed,
-  today, with_office,
+  bill, current_version, holders, install, mailroom, names_in, overlap, post_bill, posted_before,
+  refusal, stall, succeed, today, with_office,
 }
 
 // Dora covers for Carl, who'll be back, and Eve for Fred, who won't.
@@ -117,13 +117,6 @@ test "an ordinary letter's record is what it was before there were personal ones
   })
 }
 
-fn posted_before(id: Str, tray: Str) -> CommandResult {
-  CommandResult {
-    stdout: "{id}\n",
-    stderr: "mailroom: this letter was posted before, and is in {tray}/\n",
-  }
-}
-
 fn too_late() -> CommandResult { refusal("it has already gone out as an ordinary letter") }
 
 test "a letter that's waiting is personal if any of its posts said so" with scenarios {
@@ -222,22 +215,6 @@ test "a payslip that's marked late returns, and then waits for someone who'll be
 }
 
 const mark_the_bill = "post bill.pdf treasurer --personal"
-
-// Stet's locks log a line when they've waited for long, as they do behind a stalled command.
-fn without_lock_note(result: CommandResult) -> CommandResult {
-  lines = result.stderr.lines().filter(line => not line.starts_with("waiting for the lock on "))
-  CommandResult { ..result, stderr: lines.map(line => "{line}\n").join("") }
-}
-
-// Runs two commands, either of which stalls at any point while the other runs. If the stalled one
-// ends before that point, the other runs after it.
-fn overlap(one: Str, other: Str) -> (CommandResult, CommandResult) {
-  is_swapped = each(false, true)
-  (first, second) = if is_swapped { (other, one) } else { (one, other) }
-  (stalled, interlude) = stall(first, () => mailroom(second))
-  meanwhile = without_lock_note(interlude else mailroom(second))
-  if is_swapped { (meanwhile, stalled) } else { (stalled, meanwhile) }
-}
 
 test "however a late mark and a deliverer overlap, post's answer says who gets the letter"
     with scenarios {

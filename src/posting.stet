@@ -162,7 +162,7 @@ pub fn resend(office: Office, id: Str, addresses: [Name], is_personal: Bool) {
 
   held = office.claim_letter(Tray.returned, id, forever) else fail NotReturned { id }
   var letter = Letter.load(held.folder)
-  letter.readdress(addresses)
+  letter.ready_for_resend(addresses)
   if is_personal { letter.is_marked = true }
   letter.save(held.folder)
 

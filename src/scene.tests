@@ -54,6 +54,29 @@ pub fn stall<T>(arguments: Str, meanwhile: concurrent fn() -> T) -> (CommandResu
   (result, interlude)
 }
 
+// Stet's locks log a line when they've waited for long, as they do behind a stalled command.
+fn without_lock_note(result: CommandResult) -> CommandResult {
+  lines = result.stderr.lines().filter(line => not line.starts_with("waiting for the lock on "))
+  CommandResult { ..result, stderr: lines.map(line => "{line}\n").join("") }
+}
+
+// Runs two commands, either of which stalls at any point while the other runs. If the stalled one
+// ends before that point, the other runs after it.
+pub fn overlap(one: Str, other: Str) -> (CommandResult, CommandResult) {
+  is_swapped = each(false, true)
+  (first, second) = if is_swapped { (other, one) } else { (one, other) }
+  (stalled, interlude) = stall(first, () => mailroom(second))
+  meanwhile = without_lock_note(interlude else mailroom(second))
+  if is_swapped { (meanwhile, stalled) } else { (stalled, meanwhile) }
+}
+
+pub fn posted_before(id: Str, tray: Str) -> CommandResult {
+  CommandResult {
+    stdout: "{id}\n",
+    stderr: "mailroom: this letter was posted before, and is in {tray}/\n",
+  }
+}
+
 pub fn refusal(message: Str) -> CommandResult {
   CommandResult { exit_code: 1, stderr: "mailroom: {message}\n" }
 }
