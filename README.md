@@ -80,6 +80,7 @@ Outcome: delivered to 1 desk
 | `rules FILE` | Checks the rules and puts them in force. The first time, it creates the office. |
 | `route ADDRESS... [--on DAY] [--personal]` | Shows where a letter would go. It exits with 1 if there's a dead end. |
 | `post SCAN ADDRESS... [--personal]` | Copies a scan into the spool, and prints the letter's id. It's safe to repeat. |
+| `readdress ID ADDRESS...` | Replaces the addresses of a letter that's waiting in the spool. |
 | `deliver [--watch]` | Delivers what's in the spool, and with `--watch` whatever arrives. Run as many as you like, and kill them when you like. |
 | `resend ID [ADDRESS...] [--personal]` | Puts a returned letter back in the spool, with new addresses if you give any. |
 

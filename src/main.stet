@@ -9,6 +9,7 @@ import ./editions
 import ./letters { Letter }
 import ./office { Office }
 import ./posting
+import ./readdressing
 import ./routing
 import ./rules { Name }
 import ./spool_run
@@ -26,6 +27,8 @@ type Command =
   | route(address: Addresses, RouteOptions)
   // put a letter in the spool, and print its id
   | post(scan: cli.File, address: Addresses, SendOptions)
+  // correct the addresses of a letter that's in the spool
+  | readdress(id: Text, address: Addresses)
   // deliver the letters in the spool
   | deliver(DeliverOptions)
   // send a returned letter out again
@@ -53,7 +56,13 @@ RouteOptions is cli.Cli { on as "--on DAY" }
 claim never uses copies.prepare except [Deliverer.deliver]
 claim never uses copies.hand_over except [Deliverer.deliver]
 claim never uses Office.move_letter except [Deliverer.deliver, posting.resend]
-claim never uses Letter.save except [Deliverer.deliver, posting.post, posting.resend]
+
+claim never uses Letter.save except [
+  Deliverer.deliver,
+  posting.post,
+  posting.resend,
+  readdressing.readdress,
+]
 
 claim never uses files except [
   files.read,
@@ -61,6 +70,7 @@ claim never uses files except [
   editions.install,
   posting.post,
   posting.resend,
+  readdressing.readdress,
   Deliverer.waiting_letters,
   Deliverer.deliver,
 ]
@@ -76,6 +86,7 @@ fn run(path: Path, command: Command) -> u8 {
     :route(addresses, options) => show_route(Office.open(path), parse_names(addresses), options)
     :post(scan, addresses, options) =>
       post(Office.open(path), scan, parse_names(addresses), options)
+    :readdress(id, addresses) => readdress(Office.open(path), id, parse_names(addresses))
     :deliver(options) => deliver(path, options)
     :resend(id, addresses, options) =>
       resend(Office.open(path), id, parse_names(addresses), options)
@@ -107,6 +118,12 @@ fn post(office: Office, scan: cli.File, addresses: [Name], options: SendOptions)
   }
 
   Console.print(posted.id)
+  0
+}
+
+fn readdress(office: Office, id: Str, addresses: [Name]) -> u8 {
+  readdressing.readdress(office, id, addresses)
+  Console.print("{id} is now addressed to {addresses.join(", ")}")
   0
 }
 
