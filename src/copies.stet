@@ -13,7 +13,7 @@ import ./rules { Name }
 
 const waiting = "copies"
 
-// Makes a copy for each person, in place of any from a run that died before it saved its plan.
+// Makes a copy for each person, in place of any from a plan that was dropped or never saved.
 pub fn prepare(letter: io.Folder, file_name: Str, people: [Name]) {
   // Everyone gets one, and nobody else does.
   claim if succeeds {
@@ -59,12 +59,19 @@ pub fn prepare(letter: io.Folder, file_name: Str, people: [Name]) {
     file_details.make_hard_link_in,
     file_details.set_metadata,
     io.Folder.copy_file,
+    io.Folder.exists,
     io.Folder.make_folders,
     io.Folder.remove_tree,
     io.Folder.sync,
   ]
 
-  letter.remove_tree(waiting, durable: false)
+  if letter.exists(waiting) {
+    // Whoever dropped their plan may have died before syncing. If a power cut brought it back
+    // without its copies, everyone in it would count as served.
+    letter.sync()
+    letter.remove_tree(waiting, durable: false)
+  }
+
   letter.make_folders(waiting, private_mode)
 
   var original: Text = file_name
@@ -193,6 +200,25 @@ pub fn hand_over(
   letter.sync(waiting)
   if failures.is_empty() { letter.remove(waiting) }
   failures
+}
+
+// Whether any of these people, for whom copies were made, has had theirs.
+pub fn has_any_gone_out(office: Office, letter: io.Folder, file_name: Str, people: [Name]) -> Bool {
+  for person in people {
+    waiting_copy = letter.stat(copy_for(person))
+    if waiting_copy is none { return true }
+
+    // A power cut may have left it with both of its names, as in `move_to_desk`. A desk that's
+    // closed or is a link is just one that refuses its copy.
+    on_desk = office.top.stat("{desk_of(person)}/{file_name}") catch io.Error { reason: :denied
+        | :link, .. } {
+      none
+    }
+
+    if is_same_file(waiting_copy, on_desk) { return true }
+  }
+
+  false
 }
 
 fn copy_for(person: Name) -> Text { "{waiting}/{person}" }

@@ -49,7 +49,7 @@ pub fn Plan.tray(self) -> Tray {
 
 // `file_name` is the scan's name, both in the letter's folder and on each desk. `addresses` and
 // `plan` are for its current trip, and `earlier` has the trips from which it returned. `is_marked`
-// says that a clerk gave it `--personal`.
+// says that a clerk gave it `--personal`, or that `readdress` dropped a personal plan of it.
 pub data Letter {
   file_name: Text,
   addresses: List<Name>,
@@ -168,6 +168,12 @@ pub fn Letter.ready_for_resend(edit self, addresses: [Name]) {
 
   if @plan.take() is some(finished) { @earlier.push(finished) }
   if not addresses.is_empty() { @addresses = addresses }
+}
+
+// Starts the current trip again, to other addresses. Call this only if its plan has served nobody.
+pub fn Letter.readdress(edit self, addresses: [Name]) {
+  if @plan.take() is some(dropped) and dropped.is_personal { @is_marked = true }
+  @addresses = addresses
 }
 
 pub fn Letter.load(folder: io.Folder) -> Letter {

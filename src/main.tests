@@ -5,8 +5,8 @@ import server/scenarios {
   read_file, run_command, start_command, wait, write_file,
 }
 import ./scene {
-  bill, company, current_version, holders, install, mailroom, names_in, post_bill, refusal, succeed,
-  today, unlink, with_office,
+  DeskFault, bill, block_anns_desk, company, current_version, holders, install, mailroom, make_desk,
+  names_in, post_bill, refusal, succeed, today, unlink, with_office,
 }
 
 test "route shows the way to each desk, today or on another day" with scenarios {
@@ -356,13 +356,6 @@ test "a watching deliverer reports a blocked desk once, and keeps trying it" wit
   })
 }
 
-fn make_desk(person: Str, mode: Int) {
-  main_host().run_function(() => {
-    io.make_folders("office/desks/{person}")
-    file_details.chmod("office/desks/{person}", mode)
-  })
-}
-
 test "a desk that isn't writable is named as the trouble" with scenarios {
   with_office(() => {
     id = post_bill("ann")
@@ -370,18 +363,6 @@ test "a desk that isn't writable is named as the trouble" with scenarios {
     expect mailroom("deliver")
       == refusal("{id} stays in the spool: \"office/desks/ann/{id}-bill.pdf\": access is denied")
   })
-}
-
-type DeskFault = read_only | closed | file | link | name_taken
-
-fn block_anns_desk(fault: DeskFault, id: Str) {
-  match fault {
-    :read_only => make_desk("ann", 0o550)
-    :closed => make_desk("ann", 0o000)
-    :file => write_file("office/desks/ann", "not a folder")
-    :link => main_host().run_function(() => file_details.make_symlink("bob", "office/desks/ann"))
-    :name_taken => write_file("office/desks/ann/{id}-bill.pdf", "Ann's own file")
-  }
 }
 
 test "whatever is wrong with a desk, the message points there, and its copy waits" with scenarios {

@@ -1,4 +1,5 @@
 // Corrects the addresses of a letter that's waiting in the spool.
+import ./copies
 import ./letters { Letter }
 import ./office { Office, Tray }
 import ./rules { Name }
@@ -12,7 +13,9 @@ pub NotInSpool is Shown {
 pub data UnderWay { id: Text }
 
 pub UnderWay is Shown {
-  fn text(self) -> LogLine { "it's too late to readdress {@id}, which is under way" }
+  fn text(self) -> LogLine {
+    "it's too late to readdress {@id}, which has already reached a desk"
+  }
 }
 
 // A deliverer holds a letter from before it reads the record until its last copy is out, so none
@@ -20,11 +23,17 @@ pub UnderWay is Shown {
 pub fn readdress(office: Office, id: Str, addresses: [Name]) {
   if Name.of(id) is none { fail NotInSpool { id } }  // Every id is a name, and none is a path.
   held = office.claim_letter(Tray.spool, id, forever) else fail NotInSpool { id }
-  letter = Letter.load(held.folder)
-  if letter.plan is not none { fail UnderWay { id } }
+  var letter = Letter.load(held.folder)
+
+  // Only the plan says who has had a copy on this trip, so it can't be dropped once anyone has.
+  if letter.plan is some(plan)
+      and copies.has_any_gone_out(office, held.folder, letter.file_name, plan.recipients()) {
+    fail UnderWay { id }
+  }
 
   // Whoever posted the letter may have died before syncing. If a power cut undid that post, its
   // repeat would bring the old addresses back.
   office.top.sync(Tray.spool.name)
-  Letter { ..letter, addresses }.save(held.folder)
+  letter.readdress(addresses)
+  letter.save(held.folder)
 }

@@ -1,8 +1,12 @@
 // Correcting a letter's addresses, from the command line to the desks.
-import server/scenarios { CommandResult, move_clock, power_loss, read_file, write_file }
+import file_details
+import io
+import server/scenarios {
+  CommandResult, main_host, move_clock, power_loss, read_file, start_command, wait, write_file,
+}
 import ./scene {
-  company, current_version, holders, install, mailroom, names_in, post_bill, posted_before, refusal,
-  succeed, today, unlink, with_office,
+  DeskFault, bill, block_anns_desk, current_version, holders, install, mailroom, names_in,
+  post_bill, posted_before, refusal, succeed, today, unlink, with_office,
 }
 
 // Dora covers for Carl, who'll be back.
@@ -27,7 +31,7 @@ fn corrected(id: Str, addresses: Str) -> CommandResult {
 fn not_in_spool(id: Str) -> CommandResult { refusal("there's no letter {id} in spool/") }
 
 fn under_way(id: Str) -> CommandResult {
-  refusal("it's too late to readdress {id}, which is under way")
+  refusal("it's too late to readdress {id}, which has already reached a desk")
 }
 
 fn record_in(tray: Str, id: Str) -> Text {
@@ -166,6 +170,130 @@ test "a letter that has reached a desk is refused, and goes on by its plan" with
   })
 }
 
+// Posts the bill, and has Ann's desk hold it up under a saved plan. The desk is then mended.
+fn held_up_by_ann(addresses: Str) -> Text {
+  id = post_bill(addresses)
+  block_anns_desk(:file, id)
+  expect mailroom("deliver").exit_code == 1
+  unlink("office/desks/ann")
+  id
+}
+
+test "a held-up letter that has reached nobody is routed afresh, by the next rules and day"
+    with scenarios {
+  with_cover(() => {
+    id = post_bill("ann nobody")
+    block_anns_desk(each(DeskFault.all), id)
+    expect mailroom("deliver").exit_code == 1
+    expect mailroom("readdress {id} treasurer") == corrected(id, "treasurer")
+
+    install("person ann bob\nrole treasurer: bob")
+    move_clock(48h)
+    expect succeed("deliver") == "{id} delivered to 1 desk\n"
+    expect read_file("office/desks/bob/{id}-bill.pdf") == bill
+    expect names_in("delivered/{id}") == ["letter.json", "receipt.txt"]
+    expect read_file("office/delivered/{id}/receipt.txt") == """
+      Receipt for {id}-bill.pdf
+
+      Addressed to treasurer
+      Routed on {today()} by rules {current_version()}
+        to bob: treasurer > bob
+      Outcome: delivered to 1 desk
+
+      """
+  })
+}
+
+test "someone who was still waiting gets their copy by the new addresses" with scenarios {
+  with_cover(() => {
+    id = held_up_by_ann("ann")
+    _ = succeed("readdress {id} sales")
+    expect succeed("deliver") == "{id} delivered to 2 desks\n" and holders() == "ann bob"
+  })
+}
+
+test "a watcher takes a held-up letter once it's corrected" with scenarios {
+  with_cover(() => {
+    id = post_bill("ann")
+    block_anns_desk(:file, id)
+    watcher = start_command("office deliver --watch")
+    wait(1s)
+    _ = succeed("readdress {id} bob")
+    wait(5s)
+    expect watcher.stdout() == "{id} delivered to 1 desk\n" and names_in("desks/bob").size == 1
+    watcher.signal(:kill)
+  })
+}
+
+test "a letter stays personal when the plan that made it so is dropped" with scenarios {
+  with_cover(() => {
+    install("{cover}\nconfidential ann")
+    id = held_up_by_ann("ann")
+    for addresses in ["bob", "treasurer"] { _ = succeed("readdress {id} {addresses}") }
+
+    install(cover)
+    expect succeed("deliver") == "{id} delivered to 1 desk\n" and holders() == "carl"
+  })
+}
+
+test "a letter whose ordinary plan was dropped can still be marked as personal" with scenarios {
+  with_cover(() => {
+    id = held_up_by_ann("ann")
+    _ = succeed("readdress {id} treasurer")
+    expect mailroom("post bill.pdf ann --personal") == posted_before(id, "spool")
+    expect succeed("deliver") == "{id} delivered to 1 desk\n" and holders() == "carl"
+  })
+}
+
+test "a copy that a power cut left under both of its names has gone out" with scenarios {
+  with_cover(() => {
+    id = held_up_by_ann("ann")
+    main_host().run_function(() => {
+      top = io.Folder.open_to_edit("office")
+      top.make_folders("desks/ann")
+      file_details.make_hard_link_in(top, "spool/{id}/copies/ann", "desks/ann/{id}-bill.pdf")
+    })
+
+    expect mailroom("readdress {id} bob") == under_way(id)
+  })
+}
+
+test "however a deliverer ended, readdress succeeds just if nobody has a copy" with scenarios {
+  set_time_limit(120s)
+  with_cover(() => {
+    id = post_bill("sales")
+    _ = simulate(except: [:power_loss], () => mailroom("deliver"))
+    (early, is_in_spool) = (holders(), names_in("spool") == [id])
+    result = mailroom("readdress {id} ann treasurer")
+
+    _ = succeed("deliver")
+    expect (result, holders())
+      == if early == "" {
+        (corrected(id, "ann, treasurer"), "ann dora")
+      } else {
+        (if is_in_spool { under_way(id) } else { not_in_spool(id) }, "ann bob")
+      }
+  })
+}
+
+test "whatever fails in a correction and the next delivery, the letter goes whole to one set of addresses"
+    with scenarios {
+  set_time_limit(120s)
+  with_cover(() => {
+    id = held_up_by_ann("ann")
+    result = simulate(() => {
+      first = mailroom("readdress {id} treasurer")
+      _ = mailroom("deliver")
+      first
+    })
+
+    power_loss()
+    _ = succeed("deliver")
+    expect names_in("delivered") == [id]
+    if result.exit_code == 0 or holders() != "ann" { expect holders() == "dora" }
+  })
+}
+
 test "a correction that succeeds outlasts a power cut, however the post before it ended"
     with scenarios {
   with_cover(() => {
@@ -176,5 +304,23 @@ test "a correction that succeeds outlasts a power cut, however the post before i
     power_loss()
     expect mailroom("post bill.pdf sales") == posted_before(id, "spool")
     expect succeed("deliver") == "{id} delivered to 1 desk\n" and holders() == "dora"
+  })
+}
+
+test "a power cut can't bring a dropped plan back without its copies" with scenarios {
+  set_time_limit(120s)
+  with_cover(() => {
+    id = held_up_by_ann("ann")
+
+    // This is what a readdress leaves if it's killed just before its last sync.
+    main_host().run_function(() => {
+      letter = io.Folder.open_to_edit("office/spool/{id}")
+      letter.save("next", `{"file_name":"` + id + `-bill.pdf","addresses":["treasurer"]}`)
+      letter.rename("next", "letter.json", durable: false)
+    })
+
+    _ = simulate(() => mailroom("deliver"))
+    _ = succeed("deliver")
+    expect holders() is "ann" | "dora"
   })
 }

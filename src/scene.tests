@@ -1,4 +1,5 @@
 // Helpers for the tests that run the real main on a simulated machine.
+import file_details
 import io
 import sim
 import time { Date }
@@ -111,6 +112,25 @@ pub fn holders() -> Text {
 // The scene's own `remove_file` misses all but one of a hard-linked file's names.
 pub fn unlink(path: Str) {
   main_host().run_function(() => io.Folder.open_to_edit(".").remove(path))
+}
+
+pub fn make_desk(person: Str, mode: Int) {
+  main_host().run_function(() => {
+    io.make_folders("office/desks/{person}")
+    file_details.chmod("office/desks/{person}", mode)
+  })
+}
+
+pub type DeskFault = read_only | closed | file | link | name_taken
+
+pub fn block_anns_desk(fault: DeskFault, id: Str) {
+  match fault {
+    :read_only => make_desk("ann", 0o550)
+    :closed => make_desk("ann", 0o000)
+    :file => write_file("office/desks/ann", "not a folder")
+    :link => main_host().run_function(() => file_details.make_symlink("bob", "office/desks/ann"))
+    :name_taken => write_file("office/desks/ann/{id}-bill.pdf", "Ann's own file")
+  }
 }
 
 pub fn today() -> Date { main_host().run_function(() => calendar.today()) }
