@@ -1,12 +1,13 @@
 // Correcting a letter's addresses, from the command line to the desks.
 import file_details
 import io
+import tasks
 import server/scenarios {
   CommandResult, main_host, move_clock, power_loss, read_file, start_command, wait, write_file,
 }
 import ./scene {
-  DeskFault, bill, block_anns_desk, current_version, holders, install, mailroom, names_in,
-  post_bill, posted_before, refusal, succeed, today, unlink, with_office,
+  DeskFault, bill, block_anns_desk, current_version, holders, install, mailroom, names_in, overlap,
+  post_bill, posted_before, refusal, stall, succeed, today, unlink, with_office,
 }
 
 // Dora covers for Carl, who'll be back.
@@ -322,5 +323,144 @@ test "a power cut can't bring a dropped plan back without its copies" with scena
     _ = simulate(() => mailroom("deliver"))
     _ = succeed("deliver")
     expect holders() is "ann" | "dora"
+  })
+}
+
+test "however a correction and a deliverer overlap, readdress's answer says who gets the letter"
+    with scenarios {
+  set_time_limit(120s)
+  with_cover(() => {
+    id = if each(false, true) { held_up_by_ann("ann") } else { post_bill("ann") }
+    (result, delivered) = overlap("readdress {id} treasurer", "deliver")
+    expect (delivered.exit_code, delivered.stderr) == (0, "")
+
+    _ = succeed("deliver")
+    expect (result, holders())
+      == if result.exit_code == 0 {
+        (corrected(id, "treasurer"), "dora")
+      } else {
+        (not_in_spool(id), "ann")
+      }
+  })
+}
+
+test "a correction that waits for a deliverer sees the copies that went out meanwhile"
+    with scenarios {
+  with_cover(() => {
+    id = post_bill("sales")
+    block_anns_desk(:file, id)
+    (result, _) = overlap("readdress {id} bob treasurer", "deliver")
+
+    unlink("office/desks/ann")
+    _ = succeed("deliver")
+    expect (result, holders())
+      == if result.exit_code == 0 {
+        (corrected(id, "bob, treasurer"), "bob dora")
+      } else {
+        (under_way(id), "ann bob")
+      }
+  })
+}
+
+test "however a correction and a resend overlap, neither hangs, and neither is lost"
+    with scenarios {
+  with_cover(() => {
+    id = post_bill("nobody")
+    _ = succeed("deliver")
+    (result, resent) = overlap("readdress {id} treasurer", "resend {id} ann")
+    expect resent == CommandResult { stdout: "{id} is back in the spool\n" }
+
+    _ = succeed("deliver")
+    expect (result, holders())
+      == if result.exit_code == 0 {
+        (corrected(id, "treasurer"), "dora")
+      } else {
+        (not_in_spool(id), "ann")
+      }
+  })
+}
+
+test "however a correction and a repeated post overlap, the addresses and any mark both hold"
+    with scenarios {
+  with_cover(() => {
+    id = post_bill("sales")
+    (mark, holder) = each(("", "dora"), ("--personal", "carl"))
+    expect overlap("readdress {id} treasurer", "post bill.pdf sales {mark}")
+      == (corrected(id, "treasurer"), posted_before(id, "spool"))
+    expect succeed("deliver") == "{id} delivered to 1 desk\n" and holders() == holder
+  })
+}
+
+test "however two corrections overlap, both succeed, and one counts" with scenarios {
+  with_cover(() => {
+    id = held_up_by_ann("ann")
+    expect overlap("readdress {id} bob", "readdress {id} dora")
+      == (corrected(id, "bob"), corrected(id, "dora"))
+    _ = succeed("deliver")
+    expect holders() is "bob" | "dora"
+  })
+}
+
+test "a stalled correction forgets no trip, though its letter goes out, returns and is resent"
+    with scenarios {
+  with_cover(() => {
+    id = post_bill("ann nobody")
+    (result, early) = stall("readdress {id} sales", () => {
+      _ = succeed("deliver")
+      if names_in("returned") != [id] { return false }
+      unlink("office/desks/ann/{id}-bill.pdf")
+      _ = succeed("resend {id} treasurer")
+      true
+    })
+
+    _ = succeed("deliver")
+    expect result == corrected(id, "sales")
+    expect holders() == if early == true { "bob" } else { "ann bob" }
+  })
+}
+
+test "a correction that waits for a deliverer holds up no other command" with scenarios {
+  with_cover(() => {
+    returned = post_bill("nobody")
+    _ = succeed("deliver")
+    id = post_bill("sales")
+    corrector = main_host().run_function(() => {
+      _held = io.lock("office/spool/{id}/")
+      waiting = start_command("office readdress {id} treasurer")
+      wait(1s)
+      for other in ["resend {returned}", "post bill.pdf sales", "post bill.pdf ann", "deliver"] {
+        expect start_command("office {other}").wait_for_exit(1s) == 0
+      }
+
+      expect waiting.stdout() == ""
+      waiting
+    })
+
+    expect corrector.wait_for_exit(10s) == 0
+  })
+}
+
+test "a correction races a post, deliverers and a resend, while anything fails" with scenarios {
+  set_time_limit(120s)
+  with_cover(() => {
+    id = post_bill("nobody")
+    _ = succeed("deliver")
+    commands = [
+      "resend {id} ann",
+      "deliver",
+      "post bill.pdf nobody",
+      "readdress {id} treasurer",
+      "deliver",
+    ]
+    delay = each(0ms, 20ms, 40ms)
+    results = simulate(() => tasks.map_index(commands.size, i => {
+      wait(delay * i)
+      mailroom(commands[i])
+    }))
+
+    if names_in("returned") == [id] { _ = succeed("resend {id} ann") }
+    _ = succeed("deliver")
+    expect names_in("delivered") == [id]
+    if results[3].exit_code == 0 or holders() != "ann" { expect holders() == "dora" }
   })
 }
