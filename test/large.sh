@@ -39,3 +39,18 @@ receipt=office/delivered/$id/receipt.txt
 grep -qxF '  to p1: p1 (back on 3300-01-02)' "$receipt"
 test "$(grep -c '(back on 3000-01-01)$' "$receipt")" = $((people - 1))
 test "$("$PROGRAM" office post pension.txt everyone p1 --personal 2> /dev/null)" = "$id"
+
+# While no desk can be reached, a letter is held up with all of its copies. It's then corrected, to
+# all the teams but one, and is routed afresh. It's personal because everyone is still away.
+echo 'The lift is out of order.' > lift.txt
+id=$("$PROGRAM" office post lift.txt everyone --personal)
+mv office/desks desks
+ln -s ../desks office/desks
+if "$PROGRAM" office deliver 2> /dev/null; then exit 1; fi
+rm office/desks
+mv desks office/desks
+test "$(ls "office/spool/$id/copies" | wc -l)" = "$people"
+test "$("$PROGRAM" office readdress "$id" $(seq -f 'team%g' 1 999))" \
+  = "$id is now addressed to $(seq -f 'team%g' -s ', ' 1 999)"
+test "$("$PROGRAM" office deliver)" = "$id delivered to 65,934 desks"
+test "$(find office/desks -name "$id-*" | wc -l)" = 65934
