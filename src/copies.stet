@@ -50,6 +50,9 @@ pub fn prepare(letter: io.Folder, file_name: Str, people: [Name]) {
     }
   }
 
+  // Old copies are cleared away only once the record that has no use for them is durable.
+  claim before io.Folder.remove_tree(_, _, _) { was_synced(letter, "") }
+
   // The copies' names are durable too.
   claim if succeeds {
     last io.Folder.sync(folder, path) returned _ and folder.name == letter.name and path == "copies"
@@ -99,8 +102,8 @@ spec fn was_made_read_only(letter: io.Folder, spare: Str) -> Bool {
   }
 }
 
-spec fn was_synced(letter: io.Folder, spare: Str) -> Bool {
-  any io.Folder.sync(folder, path) returned _ { folder.name == letter.name and path == spare }
+spec fn was_synced(letter: io.Folder, name: Str) -> Bool {
+  any io.Folder.sync(folder, path) returned _ { folder.name == letter.name and path == name }
 }
 
 spec fn was_gone(person: Name) -> Bool {
@@ -202,9 +205,33 @@ pub fn hand_over(
   failures
 }
 
+spec fn was_seen_waiting(letter: io.Folder, person: Name) -> Bool {
+  any io.Folder.stat(folder, path) returned some(_) {
+    folder.name == letter.name and path == "copies/{person}"
+  }
+}
+
+spec fn was_seen_missing(letter: io.Folder, person: Name) -> Bool {
+  any io.Folder.stat(folder, path) returned none {
+    folder.name == letter.name and path == "copies/{person}"
+  }
+}
+
 // Whether any of these people, for whom copies were made, has had theirs.
 pub fn has_any_gone_out(office: Office, letter: io.Folder, file_name: Str, people: [Name]) -> Bool {
-  for person in people {
+  // It says no only if it saw each one's copy still waiting in the letter's folder.
+  claim if succeeds and not result {
+    every person in people { was_seen_waiting(letter, person) }
+  }
+
+  // It says yes only if it found a copy missing there, or on its desk too.
+  claim if succeeds and result {
+    (any person in people { was_seen_missing(letter, person) }) or last is_same_file returned true
+  }
+
+  for at, person in people {
+    invariant every earlier in people[..at] { was_seen_waiting(letter, earlier) }
+
     waiting_copy = letter.stat(copy_for(person))
     if waiting_copy is none { return true }
 
