@@ -74,13 +74,28 @@ Outcome: delivered to 1 desk
 - If you forgot the mark, repeat the post with `--personal`. Once the letter has been routed as an
   ordinary one, that's too late: `post` says so, prints no id and exits with 1.
 
+## Correcting an address
+While a letter waits in the spool, `readdress` replaces its addresses. The next deliverer routes it
+afresh, and its receipt shows only the new ones.
+```sh
+echo 'Please pay 250.' > bill.txt
+id=$(mailroom office post bill.txt dora)
+mailroom office readdress $id treasurer
+mailroom office deliver
+```
+- It keeps its id, and repeating the original post doesn't bring the old addresses back.
+- A letter that's held up can be corrected too, as long as that trip has given nobody a copy. After
+  that it's too late: `readdress` says so, changes nothing and exits with 1.
+- A personal letter stays personal. A resent one keeps its earlier trips on its receipt, and those
+  who had it then don't get it again.
+
 ## Commands
 | `mailroom OFFICE …` | What it does |
 |-|-|
 | `rules FILE` | Checks the rules and puts them in force. The first time, it creates the office. |
 | `route ADDRESS... [--on DAY] [--personal]` | Shows where a letter would go. It exits with 1 if there's a dead end. |
 | `post SCAN ADDRESS... [--personal]` | Copies a scan into the spool, and prints the letter's id. It's safe to repeat. |
-| `readdress ID ADDRESS...` | Replaces the addresses of a letter that's waiting in the spool. |
+| `readdress ID ADDRESS...` | Replaces the addresses of a letter that's waiting in the spool. For a returned one, use `resend`. |
 | `deliver [--watch]` | Delivers what's in the spool, and with `--watch` whatever arrives. Run as many as you like, and kill them when you like. |
 | `resend ID [ADDRESS...] [--personal]` | Puts a returned letter back in the spool, with new addresses if you give any. |
 
@@ -138,15 +153,25 @@ files are dated by a clock that's behind.
   apart from the people who were on one of its earlier trips. A resend forgets no trip.
 
 **Personal letters**
-- A trip is personal just if the letter was marked, an earlier trip was personal, or its rules list
-  one of its addresses. Its plan then reaches people only as addresses or as members of groups.
+- A trip is personal just if the letter was marked, an earlier trip or a plan that `readdress` dropped
+  was personal, or its rules list one of its addresses. Its plan then reaches people only as
+  addresses or as members of groups.
 - If it reaches a name that's away with no last day, its plan returns it to the mailroom. For anyone
   else in the plan who's away, it has the first later day that none of their forwards covers.
 - No command reads a personal letter and saves it as an ordinary one, or with an ordinary plan. A
   resend makes one personal just if it's given `--personal`.
 - `post --personal` succeeds only if it saved the letter as personal, or read that it was already. It
-  marks an earlier post only if it read that it had never been routed, and changes nothing else in
-  it. It says that it's too late only of a letter that it read as routed and not personal.
+  marks an earlier post only if it read that it had no plan and no earlier trip, and changes nothing
+  else in it. It says that it's too late only of a letter that it read as routed and not personal.
+
+**Corrections**
+- `readdress` reads a letter only after it has claimed it in the spool. It succeeds only if it saved
+  it with just the addresses that it was given, and with no plan. The file name and the earlier trips
+  stay, and the letter is personal just if it was.
+- It drops a plan only if it saw each of that plan's copies still waiting. It says that it's too late
+  only if it found one gone, or on its desk too.
+- When it says that it's too late, or that there's no such letter, it has saved nothing.
+- It never locks the intake, which posts and resends wait for.
 
 **Loops and other dead ends**
 - If a letter reaches any name from which no desk can be reached, its plan has a dead end and
@@ -160,6 +185,7 @@ files are dated by a clock that's behind.
   letter once, and saves the plan, which reads back the same, before any copy goes out.
 - Before it saves the plan, it has synced the folder of waiting copies. If the scan ran out of hard
   links, it has also made each spare copy read-only, and then synced it.
+- It clears old copies away only after it has synced the letter's folder.
 - It makes copies of the scan for just the people in the saved plan, and hands over to just those. It
   does that by renaming each one's copy onto their own desk, and never replaces or removes a file
   there.
@@ -186,6 +212,10 @@ version of the rules still matches its hash when it's loaded.
 - **That a late mark holds, and hangs nothing,** whatever else is running. That takes the locks and
   the syncs too. Simulations stall `post --personal`, `deliver` and `resend` against each other, and
   cut the power. A script races real ones.
+- **That no copy goes out by the old addresses after a `readdress`, and that it hangs nothing.** That
+  takes the locks and the syncs as well. Simulations stall it against `deliver`, `post`, `resend` and
+  itself, and cut the power. A script races real ones. That it accepts every letter that has reached
+  nobody on this trip is only tested too.
 - **Reading the command line and the rules file,** keeping the rules' versions, and finding today's
   date.
 - **The text** of receipts and messages, and when they're printed, as for a held-up letter.
