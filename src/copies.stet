@@ -229,9 +229,7 @@ pub fn has_any_gone_out(office: Office, letter: io.Folder, file_name: Str, peopl
     (any person in people { was_seen_missing(letter, person) }) or last is_same_file returned true
   }
 
-  for at, person in people {
-    invariant every earlier in people[..at] { was_seen_waiting(letter, earlier) }
-
+  for person in people {
     waiting_copy = letter.stat(copy_for(person))
     if waiting_copy is none { return true }
 

@@ -101,6 +101,8 @@ proof fn route_descends(
     <= level[position_of(visits, name_at(circle, 1))]
 
   if at > 1 { route_descends(rules, terms, visits, level, circle, at - 1) }
+
+  // The earlier steps never climb, and nor does this last one, since mail passes along it.
   prove passes(
     visits,
     position_of(visits, name_at(circle, at - 1)),
