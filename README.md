@@ -160,9 +160,10 @@ files are dated by a clock that's behind.
   else in the plan who's away, it has the first later day that none of their forwards covers.
 - No command reads a personal letter and saves it as an ordinary one, or with an ordinary plan. A
   resend makes one personal just if it's given `--personal`.
-- `post --personal` succeeds only if it saved the letter as personal, or read that it was already. It
-  marks an earlier post only if it read that it had no plan and no earlier trip, and changes nothing
-  else in it. It says that it's too late only of a letter that it read as routed and not personal.
+- `post --personal` succeeds only if it saved the letter as personal, or read that it was already.
+  It marks an earlier post only if it read that it had no plan and no earlier trip, and changes
+  nothing else in it. It says that it's too late only of a letter that it read as routed and not
+  personal.
 
 **Corrections**
 - `readdress` reads a letter only after it has claimed it in the spool. It succeeds only if it saved
