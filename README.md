@@ -144,6 +144,10 @@ meanwhile. **A scanner that pauses for longer can still be caught halfway,** and
 files are dated by a clock that's behind.
 
 ## What's proved
+A letter makes one *trip* when it's posted, and another for each resend. A trip's *plan* is the list
+of desks and dead ends that a deliverer works out and saves. To *sync* is to make a change outlast a
+power cut.
+
 **Who gets a letter**
 - Ordinary mail for a name goes to all the targets of its forwards that cover the day. With no such
   forward, it goes to all of a group's members, or stays at a person's desk. It goes nowhere else.
@@ -154,8 +158,8 @@ files are dated by a clock that's behind.
 
 **Personal letters**
 - A trip is personal just if the letter was marked, an earlier trip or a plan that `readdress` dropped
-  was personal, or its rules list one of its addresses. Its plan then reaches people only as
-  addresses or as members of groups.
+  was personal, or its rules list one of its addresses as `confidential`. Its plan then reaches
+  people only as addresses or as members of groups.
 - If it reaches a name that's away with no last day, its plan returns it to the mailroom. For anyone
   else in the plan who's away, it has the first later day that none of their forwards covers.
 - No command reads a personal letter and saves it as an ordinary one, or with an ordinary plan. A
@@ -168,11 +172,12 @@ files are dated by a clock that's behind.
 **Corrections**
 - `readdress` reads a letter only after it has claimed it in the spool. It succeeds only if it saved
   it with just the addresses that it was given, and with no plan. The file name and the earlier trips
-  stay, and the letter is personal just if it was.
+  stay, and the letter is personal just if it was. (A `confidential` address makes it personal only
+  once it's routed, so correcting that address before then leaves it ordinary.)
 - It drops a plan only if it saw each of that plan's copies still waiting. It says that it's too late
-  only if it found one gone, or on its desk too.
+  only if it found one gone, or took one to be on its desk already.
 - When it says that it's too late, or that there's no such letter, it has saved nothing.
-- It never locks the intake, which posts and resends wait for.
+- It never takes the lock that all posts and resends queue for.
 
 **Loops and other dead ends**
 - If a letter reaches any name from which no desk can be reached, its plan has a dead end and
@@ -185,31 +190,39 @@ files are dated by a clock that's behind.
 - It reads the rules and makes copies only for a letter that it found with no plan. It routes that
   letter once, and saves the plan, which reads back the same, before any copy goes out.
 - Before it saves the plan, it has synced the folder of waiting copies. If the scan ran out of hard
-  links, it has also made each spare copy read-only, and then synced it.
-- It clears old copies away only after it has synced the letter's folder.
+  links and had to be copied, it has also made that file read-only, and then synced it.
+- It clears away the waiting copies of a dropped or unsaved plan only after it has synced the
+  letter's folder.
 - It makes copies of the scan for just the people in the saved plan, and hands over to just those. It
   does that by renaming each one's copy onto their own desk, and never replaces or removes a file
   there.
-- A letter leaves the spool only after every copy that was still waiting has been moved, or found on
-  its desk already, and then each recipient's desk has been synced. (The sync passes over a desk that
-  has become a link, or that the mailroom can't read.) By then a receipt has been made from the saved
-  plan and saved.
-- It goes to the tray that this plan chooses. Its scan is removed only after handing over, only if
-  that tray is `delivered/`, and only if this trip gave somebody a copy.
-- `post` adds a letter only if its search of the trays didn't find that id.
+- A letter leaves the spool only after every copy that was still waiting has been moved, or taken to
+  be on its desk already, and then each recipient's desk has been synced. (The sync passes over a
+  desk that has become a link, or that the mailroom can't read.) By then a receipt has been made from
+  the saved plan and saved.
+- The letter goes to `delivered/` or `returned/`, as that plan says. Its scan is removed only after
+  handing over, only if it goes to `delivered/`, and only if that plan has at least one desk.
+- `post` adds a letter only if its search of `spool/`, `returned/` and `delivered/` didn't find that
+  id.
 
 **Where the proofs stop.** They begin with the rules as they were parsed, and end at the calls that
-one command makes to the file system. They cover the names in those calls, but for most calls not
-which open folder a name is looked up in. They assume the claims of Stet's libraries, and don't rule
-out a panic. Two things are checked at run time: that a name is safe as a folder's name, and that a
-version of the rules still matches its hash when it's loaded.
+one command makes to the file system. They cover the names in the calls that make, move and remove
+copies, but mostly not which open folder a name is looked up in. They assume the claims of Stet's
+libraries, and don't rule out a panic. Two things are checked at run time: that a name is safe as a
+folder's name, and that a version of the rules still matches its hash when it's loaded.
+
+A copy that's gone from the letter's folder counts as delivered. **If you delete one from the spool
+by hand,** that person never gets it, though the receipt says that they did.
 
 ## What's only tested
 - **That the disk ends up as the plan says,** with one whole copy for each desk. That takes the
-  locks, the syncs, the search of the trays and a letter's id. Simulations try kills, power cuts,
-  disk errors and races, while recipients delete their mail and the rules change. They also stall
-  `deliver`, `post` and `resend` before each file operation, while others move the letter. Scripts
-  race and kill real deliverers, and send one letter to 66,000 desks.
+  locks, the syncs, the search for an earlier post and a letter's id. Simulations try kills, power
+  cuts, disk errors and races, while recipients delete their mail and the rules change. They also
+  stall `deliver`, `post` and `resend` before each file operation, while others move the letter.
+  Scripts race and kill real deliverers, and send one letter to 66,000 desks.
+- **Telling that a copy is on its desk already,** as a power cut can leave it. The proofs don't say
+  that `deliver` and `readdress` compare the right two files, so only tests show that another file
+  of that name isn't taken for the copy.
 - **That a late mark holds, and hangs nothing,** whatever else is running. That takes the locks and
   the syncs too. Simulations stall `post --personal`, `deliver` and `resend` against each other, and
   cut the power. A script races real ones.
@@ -219,6 +232,8 @@ version of the rules still matches its hash when it's loaded.
   nobody on this trip is only tested too.
 - **Reading the command line and the rules file,** keeping the rules' versions, and finding today's
   date.
+- **That a letter is routed by the rules in force.** Its plan is proved to name the version that the
+  deliverer just read, but not that the rules which it holds in memory are that version's.
 - **The text** of receipts and messages, and when they're printed, as for a held-up letter.
 - **That each route is a shortest one,** and that a loop's report names just that loop. Both are
   compared with a slow model, on up to 40 names, for ordinary letters. Personal ones use the same
