@@ -1,5 +1,81 @@
 # Reviews
 
+## 2027-01-09, second review, of f4491dd
+**Two bugs found.**
+
+### 1. In a shared folder, another group can read everyone's mail
+The mailroom's user has the group `root`, and isn't in `staff`. The umask is 022.
+```sh
+mkdir srv; chgrp staff srv; chmod 2755 srv      # setgid, as shared folders often are
+echo 'person ann' > rules.txt; echo 'Pay for January.' > pay.txt
+mailroom srv/office rules rules.txt
+mailroom srv/office post pay.txt ann --personal
+mailroom srv/office deliver
+stat -c '%a %G %n' srv/office/spool srv/office/desks/ann srv/office/desks/ann/*
+```
+**Right answer:** `staff` can't get into Ann's desk or the trays, or else the program refuses.
+README.md says that they "are closed to other users, except those in the mailroom user's own group".
+
+**What it did:** every command exited with 0 and gave no warning. The desk and all the trays are
+`2750 staff`, and the payslip is 444, so all of `staff` may read it, and every other letter.
+- With umask 002 they're `2770 staff`, and so is `rules/`. Then `staff` may also delete mail and
+  change the rules.
+- A default ACL on the parent that only lets `staff` read (`d:g:staff:r-x`) opens the desk and the
+  spool too, even with umask 077. README.md and NOTES.md warn only of the folders down to the office.
+- In the setgid case, README.md's `chown ann desks/ann; chmod 770 desks/ann` shuts the mailroom out,
+  unless it has root's powers. Ann's next letter stays in the spool, with `access is denied`.
+
+This was seen in the groups, modes and ACLs. Nothing was run as a member of `staff`.
+
+### 2. A `resend` that's canceled or fails still changes where the letter goes
+```sh
+printf 'person ann eve\nrole treasurer:\n' > rules.txt; echo 'Please pay 100.' > bill.txt
+mailroom office rules rules.txt
+id=$(mailroom office post bill.txt treasurer)
+mailroom office deliver                          # It returns: treasurer has no members.
+truncate -s 3G big.tif; mailroom office post big.tif ann & sleep 0.3
+timeout -s INT 1 mailroom office resend $id eve  # The wrong name, so Ctrl-C while it waits.
+wait; cat office/returned/$id/receipt.txt        # Still here, and "Addressed to treasurer".
+sed -i 's/treasurer:/treasurer: ann/' rules.txt; mailroom office rules rules.txt
+mailroom office resend $id
+mailroom office deliver
+```
+**Right answer:** Ann gets the bill, and Eve doesn't. The only resend that went through gave no
+addresses, and README.md says that a letter gets "new addresses if you give any". The letter's tray
+and its receipt both told the clerk that the first resend hadn't happened.
+
+**What it did:** it printed `is back in the spool` and `delivered to 1 desk`, with exit 0. Eve has
+the bill, Ann doesn't, and the mailroom's scan is removed. Only the final receipt says `Addressed to
+eve`. The same happens with no race, after a `resend $id eve` that exits with 1 and `the disk is
+full` (by `strace -e inject=renameat2:error=ENOSPC`).
+
+### What else was tried, on the built program
+- 79,509 random commands in 1,500 offices, against a separate model written from README.md and
+  NOTES.md. They mixed all the commands but `route`, with blocked desks, deleted mail, and rules with
+  odd names, CRLF and comments. Exit codes, desks, trays, kept scans, and the receipts' addresses and
+  recipients all matched.
+- Real permission checks, as root without the capabilities that skip them: another user's desk in
+  eight modes, one that's closed halfway through a letter, and another user's scans.
+- A watcher across midnight, with a busy spool folder, and over 10,000 letters (no growth in memory
+  or open files). Closed, full and stalled output. Ids that are paths. About 600 time zones.
+- A 3 GB scan (5 s), 1,000 letters by rules of 1.1 million lines (4 s), and groups 2,000 deep (1 s).
+- Not tried: real power cuts, a really full disk, network disks, and running as another user.
+
+### For the owner to decide
+These are besides the nine in the review below.
+
+1. **One blocked desk slows everyone's mail.** With 100 circulars to 10,000 people held up by one
+   desk, each retry took 8 s, and a watcher took up to 10 s to deliver a new letter to someone else.
+   With 2,000 people it was under 2 s.
+2. **With umask 027 or 077, giving someone their desk isn't enough.** The office and `desks/` are
+   then 750 or 700, so README.md's `chown` and `chmod` leave them no way to reach it.
+3. **A deliverer that's killed can return a letter without printing its dead end.** After SIGTERM,
+   40 letters had returned and 39 were in its output. Only `returned/` shows the last.
+4. **`readdress` can exit with 101 though it has changed the letter,** if its output is a full disk.
+   A script could take that for a refusal.
+5. **`post` can make a scanner's own open fail.** One that kept reopening its file with `O_NONBLOCK`
+   got `EAGAIN` 183 times during 208 posts of that file.
+
 ## 2027-01-09, of c3db4d5
 **No bug found.**
 
