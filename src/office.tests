@@ -2,8 +2,10 @@
 // move its letter from tray to tray.
 import file_details
 import tasks
-import server/scenarios { main_host, run_command, write_file }
-import ./scene { holders, mailroom, names_in, post_bill, stall, succeed, unlink, with_office }
+import server/scenarios { main_host, power_loss, read_file, run_command, write_file }
+import ./scene {
+  holders, mailroom, names_in, post_bill, refusal, stall, succeed, unlink, with_office,
+}
 
 test "a stalled deliverer doesn't mistake a new letter for the one that it opened" with scenarios {
   with_office(() => {
@@ -188,6 +190,78 @@ test "under any umask, new folders down to an office are 775 at most, and old on
     expect run_command("{spelling} rules company").exit_code == 0
     for at, path in folders {
       expect (path, mode_of(path)) == (path, if at < existing { 0o777 } else { 0o775 & ~umask })
+    }
+  })
+}
+
+// The simulated disk has no ACLs, so test/closed.py tries those.
+const staff = 50
+const inner_folders: List<Text> = ["rules", "drafts", "spool", "returned", "delivered", "desks"]
+
+// Makes a folder that passes the group `staff` on to all that's made in it.
+fn share_with_staff(path: Str) {
+  main_host().run_function(() => {
+    here = io.Folder.open_to_edit(".")
+    here.make_folders(path)
+    file_details.set_metadata(here, path, mode: 0o2775, group: staff)
+    here.sync(path)
+  })
+}
+
+fn group_of(path: Str) -> Int {
+  found =
+    main_host().run_function(() => file_details.metadata_in(io.Folder.open_to_read("."), path))
+  found?.group else panic("it's there")
+}
+
+test "whatever fails, a new office has no rules until it's closed to other groups" with scenarios {
+  set_time_limit(120s)
+  with_office(() => {
+    share_with_staff(each("srv", "srv/office/spool"))
+    _ = simulate(() => run_command("srv/office rules company"))
+    if read_file("srv/office/rules/current") is none {
+      expect run_command("srv/office rules company").exit_code == 0
+    }
+
+    power_loss()
+    for name in inner_folders { expect (name, group_of("srv/office/{name}")) == (name, 0) }
+  })
+}
+
+test "a folder that can't be closed is named, and no rules are put in force" with scenarios {
+  with_office(() => {
+    path = each("new", "new/{each(inner_folders)}", "new/desks/ann")
+    main_host().run_function(() => {
+      here = io.Folder.open_to_edit(".")
+      for name in inner_folders + ["desks/ann"] { here.make_folders("new/{name}", 0o770) }
+      file_details.set_metadata(here, path, user: 2000, group: staff)
+    })
+
+    // Only root may take a folder from another user.
+    main_host().edit_disk(disk => { disk.user = 1000 })
+    expect run_command("new rules company")
+      == refusal(`"` + path + `" can't be closed to other users: access is denied`)
+    expect read_file("new/rules/current") is none
+  })
+}
+
+test "a disk that ignores changes of mode can't hold a new office" with scenarios {
+  with_office(() => {
+    main_host().edit_disk(disk => { disk.fixed_mode = 0o755 })
+    expect run_command("new rules company") == refusal(
+      `"new/rules" can't be closed to other users: the disk or system doesn't support that`
+    )
+    expect read_file("new/rules/current") is none
+  })
+}
+
+test "an office that has rules stays as it is" with scenarios {
+  with_office(() => {
+    paths = ["office", "office/desks/ann"] + inner_folders.map(name => "office/{name}")
+    for path in paths { share_with_staff(path) }
+    _ = succeed("rules company")
+    for path in paths {
+      expect (path, mode_of(path), group_of(path)) == (path, 0o2775, staff)
     }
   })
 }

@@ -1,5 +1,6 @@
 #!/usr/bin/env python3
 """Makes new offices in shared folders, on a real disk, and works out who else could get in."""
+import itertools
 import os
 import pathlib
 import struct
@@ -14,7 +15,7 @@ OWNER, USER, OWNING_GROUP, GROUP, MASK, OTHERS = 1, 2, 4, 8, 16, 32
 NO_ID = 0xFFFFFFFF
 
 if os.geteuid() != 0:
-    print("skipped: only root can give a folder to another group")
+    pathlib.Path(os.environ["SKIP_FILE"]).write_text("only root can give a folder away")
     sys.exit()
 
 
@@ -56,21 +57,59 @@ def check_new_office(office, umask):
         assert rights_of_outsiders(office / name) == 0, f"others can enter {office / name}"
     assert not rights_of_outsiders(office / "desks") & 0o2, f"others can change {office}/desks"
 
+    # In a sticky folder, only its owner can move other users' folders.
+    is_sticky = office.stat().st_mode & 0o1000 and office.stat().st_uid == os.geteuid()
+    assert is_sticky or not rights_of_outsiders(office) & 0o2, f"others can swap {office}/desks"
+    assert len(list(office.glob("desks/*/*-pay.txt"))) == 2
+
 
 def setgid(folder):
     os.chown(folder, -1, STAFF)
     folder.chmod(0o2755)
 
 
-def staff_reads(folder):
+def staff_writes(folder):
+    os.chown(folder, -1, STAFF)
+    folder.chmod(0o2775)
+
+
+def all_write(folder):
+    folder.chmod(0o777)
+
+
+def another_owns(folder):
+    os.chown(folder, OTHER_USER, -1)
+
+
+def acl_lets_user_write(folder):
+    set_acl(folder, "access", (USER, 0o7, OTHER_USER))
+
+
+def default_lets_staff_read(folder):
     set_acl(folder, "default", (GROUP, 0o5, STAFF))
 
+
+def default_lets_all_write(folder):
+    set_acl(folder, "default", (USER, 0o7, OTHER_USER), others=0o7)
+
+
+def in_every_way(folder):
+    for share in (staff_writes, another_owns, acl_lets_user_write, default_lets_all_write):
+        share(folder)
+
+
+WAYS = [setgid, staff_writes, all_write, another_owns, acl_lets_user_write]
+WAYS += [default_lets_staff_read, default_lets_all_write, in_every_way]
+
+# The folder that's shared, and the office. Only the first is there beforehand.
+PLACES = [("srv", "srv/office"), ("srv", "srv/north/office"), ("office", "office")]
+PLACES += [(f"office/{name}", "office") for name in ("rules", "spool", "desks", "desks/ann")]
 
 pathlib.Path("rules.txt").write_text("person ann bob\n")
 pathlib.Path("pay.txt").write_text("Pay for January.\n")
 
-for share, umask in [(setgid, 0o022), (setgid, 0o002), (staff_reads, 0o077)]:
-    srv = pathlib.Path(f"{share.__name__}-{umask:03o}")
-    srv.mkdir()
-    share(srv)
-    check_new_office(srv / "office", umask)
+for share, (shared, office), umask in itertools.product(WAYS, PLACES, [0o022, 0o002, 0o077]):
+    case = pathlib.Path(f"{share.__name__}-{shared}-{office}-{umask:03o}".replace("/", "."))
+    (case / shared).mkdir(parents=True)
+    share(case / shared)
+    check_new_office(case / office, umask)
