@@ -26,11 +26,15 @@
 14. Once `readdress` has succeeded, no copy goes out by the old addresses, whatever else is running.
 15. A `readdress` that's refused leaves the letter as it was.
 16. No deliverer, post or resend hangs on a `readdress`.
+17. A new office's mail is closed to other groups, wherever the office is made.
 
 ## Other rules
 - Every folder that the program makes, including those above the office, is 775 at most, whatever the
-  umask. A folder that's there already keeps its mode. The exception is below a default ACL, where
-  Linux ignores the umask: the folders that are made down to a new office get what that ACL allows.
+  umask. The exception is below a default ACL, where Linux ignores the umask: the folders that are
+  made down to a new office get what that ACL allows.
+- An office is new until it has `rules/current`. Any of its rules, drafts, trays and desks that are
+  there by then are closed too, and root takes them from another owner, even a desk. Any other folder
+  that's there already keeps its mode, except that a new office that all may write to becomes sticky.
 - The mailroom user's group may read the desks, as far as the umask allows, so that the mailroom can
   still deliver to a desk that's been given to its owner.
 - A letter's rules and day are fixed when a deliverer saves its plan, and not when it's posted.

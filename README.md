@@ -135,7 +135,21 @@ someone their desk, make them its owner, and keep it writable for the mailroom's
 file, so that would let them rewrite other people's mail.
 
 Every new folder is 775 at most, whatever the umask. But if the office is to go below a folder whose
-default ACL lets other users write, make its parent yourself first.
+default ACL lets other users write, make its parent yourself first. Whoever may write to a folder
+above the office can swap the whole office, and in a setgid folder that includes those that are made
+on the way, if the umask is 002.
+
+A new office may be in a shared folder. The first `rules` gives the office and its folders the
+mailroom user's own group, and removes their ACLs. If it can't close one, it names that folder, exits
+with 1 and puts no rules in force. **An office that already has rules stays as it is.** To close one,
+stop its deliverers, and run this as root, with the mailroom user's name in place of `mailroom`. Desks
+keep their owners.
+```sh
+chgrp -R "$(id -gn mailroom)" office
+setfacl -R -P -b office
+find office -type d -exec chmod g-s,o-w {} +
+find office -mindepth 1 -type d ! -path office/desks -exec chmod o-rwx {} +
+```
 
 Linux only says whether a scan is still being written to the file's owner, or to root. If the scanner
 writes as another user, or the scan is given as `/dev/stdin`, `post` takes it only once it has been
@@ -241,4 +255,6 @@ by hand,** that person never gets it, though the receipt says that they did.
 - **Refusing a scan** that's still being written or changes before it's copied whole, the five
   seconds' wait, and clearing away the draft of a post that fails.
 - **The addresses** that `post` and `resend` give a letter.
-- **The modes** of folders and of the posted scan. No test has a desk that belongs to another user.
+- **The modes** of folders and of the posted scan, and **that a new office is closed.** A script works
+  out what others may do from the real owners, modes and ACLs. No test runs as another user, or
+  delivers to a desk that belongs to one.

@@ -1,6 +1,7 @@
 // The folder that holds an office's rules, letters and desks. README.md shows its layout.
 import file_details
 import io
+import ./access
 
 // Other users can't read anyone's mail until they're given their own desk.
 pub const private_mode = 0o770
@@ -27,7 +28,8 @@ pub NotAnOffice is Shown {
   }
 }
 
-// Opens an office, and makes whatever it lacks.
+// Opens an office, and makes whatever it lacks. One that has no rules yet is new, and is closed to
+// other users before it gets any.
 pub fn Office.create(path: Path) -> Office {
   // A mode that's asked for holds even where a default ACL takes the umask's place.
   if not io.exists(path) {
@@ -37,12 +39,28 @@ pub fn Office.create(path: Path) -> Office {
   }
 
   top = open_with_passage(path)
-  top.make_folders("rules", private_mode)
-  top.make_folders("drafts", private_mode)
-  top.make_folders("desks", passage_mode)
-  for tray in Tray.all { top.make_folders(tray.name, private_mode) }
+  is_new = not has_rules(top)
+
+  // This comes first, so that the folders below get no other group or ACL from it.
+  if is_new { access.protect_names(top) }
+  for name in ["rules", "drafts", "desks"] + Tray.all.map(tray => tray.name) {
+    mode = if name == "desks" { passage_mode } else { private_mode }
+    top.make_folders(name, mode)
+    if is_new { access.close(top.subfolder(name), mode) }
+  }
+
+  if is_new { close_desks(top.subfolder("desks")) }
   Office { top }
 }
+
+// Anyone may pass through desks/, so a desk that's there already has to be closed itself.
+fn close_desks(desks: io.Folder) {
+  for entry in desks.list() {
+    if entry.stat.kind is :folder { access.close(desks.subfolder(entry.name), private_mode) }
+  }
+}
+
+fn has_rules(top: io.Folder) -> Bool { top.exists("rules/current") }
 
 // Opens a folder, and makes it and those above it if they're missing. The limits in package.stet
 // allow that only by a call that takes no mode, so this tightens the umask for that call.
@@ -60,7 +78,7 @@ fn open_with_passage(path: Path) -> io.Folder {
 
 pub fn Office.open(path: Path) -> Office {
   top = io.Folder.open_to_edit(path)
-  if not top.exists("rules/current") { fail NotAnOffice {} }
+  if not has_rules(top) { fail NotAnOffice {} }
   Office { top }
 }
 

@@ -189,7 +189,9 @@ test "under any umask, new folders down to an office are 775 at most, and old on
     spelling = each("a/b/c/office", "./a/b/./c/office/")
     expect run_command("{spelling} rules company").exit_code == 0
     for at, path in folders {
-      expect (path, mode_of(path)) == (path, if at < existing { 0o777 } else { 0o775 & ~umask })
+      // The office itself becomes sticky, or anyone could swap its desks.
+      kept = if at == folders.size - 1 { 0o1777 } else { 0o777 }
+      expect (path, mode_of(path)) == (path, if at < existing { kept } else { 0o775 & ~umask })
     }
   })
 }
