@@ -152,6 +152,18 @@ pub fn resend(office: Office, id: Str, addresses: [Name], is_personal: Bool) {
         == found.earlier + if found.plan is some(finished) { [finished] } else { [] }
   }
 
+  // It goes to the addresses that it's given, or else to those of its last trip, whatever an earlier
+  // resend left in the record.
+  claim before Letter.save(saved, _) {
+    if not addresses.is_empty() { saved.addresses == addresses }
+  }
+
+  claim before Letter.save(saved, _) {
+    if addresses.is_empty() and saved.earlier.last() is some(trip) {
+      saved.addresses == trip.addresses
+    }
+  }
+
   // It's personal just if it was, or is being marked now.
   claim before Letter.save(saved, _) {
     last Letter.load returned found and saved.is_personal() == (found.is_personal() or is_personal)

@@ -1,7 +1,7 @@
 // A resend that's canceled or fails, and the commands that come after it.
 import io
-import server/scenarios { main_host, read_file, start_command, wait, write_file }
-import ./scene { holders, install, names_in, post_bill, succeed, with_office }
+import server/scenarios { main_host, start_command, wait, write_file }
+import ./scene { holders, install, mailroom, names_in, post_bill, succeed, with_office }
 
 const mended = "person ann bob carl dora eve\nrole treasurer: ann"
 
@@ -44,5 +44,27 @@ test "a letter that a failed resend left with other addresses goes by its receip
 
     expect succeed("resend {id}") == "{id} is back in the spool\n"
     expect succeed("deliver") == "{id} delivered to 2 desks\n" and holders() == "ann bob"
+  })
+}
+
+test "however a resend ends, its addresses count just if the letter left returned/" with scenarios {
+  set_time_limit(120s)
+  with_office(() => {
+    // The last trip's addresses needn't be the ones that it was posted to.
+    id = post_bill(each("treasurer", "nobody"))
+    _ = succeed("deliver")
+    _ = succeed("resend {id} treasurer")
+    _ = succeed("deliver")
+    install(mended)
+
+    result = simulate(() => mailroom("resend {id} eve"))
+    has_stayed = names_in("returned") == [id]
+    if has_stayed {
+      expect result.exit_code != 0
+      _ = succeed("resend {id}")
+    }
+
+    _ = succeed("deliver")
+    expect holders() == if has_stayed { "ann" } else { "eve" }
   })
 }
