@@ -27,6 +27,7 @@
 15. A `readdress` that's refused leaves the letter as it was.
 16. No deliverer, post or resend hangs on a `readdress`.
 17. A new office's mail is closed to other groups, wherever the office is made.
+18. A resend that leaves the letter in `returned/` never changes its addresses.
 
 ## Other rules
 - Every folder that the program makes, including those above the office, is 775 at most, whatever the
@@ -38,7 +39,8 @@
 - The mailroom user's group may read the desks, as far as the umask allows, so that the mailroom can
   still deliver to a desk that's been given to its owner.
 - A letter's rules and day are fixed when a deliverer saves its plan, and not when it's posted.
-- A resend is a new trip, under the rules of that moment.
+- A resend is a new trip, under the rules of that moment. One that fails may still have marked the
+  letter as personal, and have left addresses in its letter.json, which count for nothing there.
 - `readdress` drops a saved plan that has given nobody a copy, and the receipt doesn't show it. If
   that plan was personal, the letter stays so. Once the plan has given anyone a copy, it refuses.
 - `readdress` changes only the coming trip of a resent letter. Its earlier trips stay on the receipt,

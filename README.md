@@ -97,7 +97,7 @@ mailroom office deliver
 | `post SCAN ADDRESS... [--personal]` | Copies a scan into the spool, and prints the letter's id. It's safe to repeat. |
 | `readdress ID ADDRESS...` | Replaces the addresses of a letter that's waiting in the spool. For a returned one, use `resend`. |
 | `deliver [--watch]` | Delivers what's in the spool, and with `--watch` whatever arrives. Run as many as you like, and kill them when you like. |
-| `resend ID [ADDRESS...] [--personal]` | Puts a returned letter back in the spool, with new addresses if you give any. |
+| `resend ID [ADDRESS...] [--personal]` | Puts a returned letter back in the spool, with new addresses if you give any, and otherwise those of its receipt's last trip. |
 
 A command exits with 1 if it fails, and with 2 for a wrong command line. `deliver` fails if trouble
 kept a letter in the spool, but not because one was returned. It prints a held-up letter's dead ends
@@ -169,6 +169,8 @@ power cut.
   away on every day from then on. It goes nowhere else.
 - A letter's plan lists exactly the desks that those steps lead to, each once and with a true route,
   apart from the people who were on one of its earlier trips. A resend forgets no trip.
+- A resend saves the addresses that it's given. With none, it saves those of the letter's last trip,
+  whatever a failed resend left behind.
 
 **Personal letters**
 - A trip is personal just if the letter was marked, an earlier trip or a plan that `readdress` dropped
@@ -254,7 +256,7 @@ by hand,** that person never gets it, though the receipt says that they did.
   search.
 - **Refusing a scan** that's still being written or changes before it's copied whole, the five
   seconds' wait, and clearing away the draft of a post that fails.
-- **The addresses** that `post` and `resend` give a letter.
+- **The addresses** that `post` gives a letter.
 - **The modes** of folders and of the posted scan, and **that a new office is closed.** A script works
   out what others may do from the real owners, modes and ACLs. No test runs as another user, or
   delivers to a desk that belongs to one.

@@ -160,14 +160,22 @@ pub fn Letter.plan_trip(self, edition: Edition, day: Date) -> Plan {
   }
 }
 
+// A returned letter's addresses are those of its last trip, as on its receipt. A resend saves the
+// next trip's before it moves the letter, so `addresses` may be from one that never got that far.
+pub fn Letter.addresses_in(self, tray: Tray) -> List<Name> {
+  if tray is not :returned { return @addresses }
+  if @plan is some(trip) { return trip.addresses }
+  if @earlier.last() is some(trip) { trip.addresses } else { @addresses }
+}
+
 // Readies a returned letter for another trip. With no addresses, it keeps the ones that it had.
 pub fn Letter.ready_for_resend(edit self, addresses: [Name]) {
   // It forgets nobody who has had it.
   claim @earlier
     == if old @plan is some(finished) { old @earlier + [finished] } else { old @earlier }
 
+  @addresses = if addresses.is_empty() { @addresses_in(:returned) } else { addresses }
   if @plan.take() is some(finished) { @earlier.push(finished) }
-  if not addresses.is_empty() { @addresses = addresses }
 }
 
 // Starts the current trip again, to other addresses. Call this only if its plan has served nobody.

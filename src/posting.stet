@@ -152,8 +152,8 @@ pub fn resend(office: Office, id: Str, addresses: [Name], is_personal: Bool) {
         == found.earlier + if found.plan is some(finished) { [finished] } else { [] }
   }
 
-  // It goes to the addresses that it's given, or else to those of its last trip, whatever an earlier
-  // resend left in the record.
+  // It goes to the addresses that it's given, or else to those of its last trip, whatever an
+  // earlier resend left in the record.
   claim before Letter.save(saved, _) {
     if not addresses.is_empty() { saved.addresses == addresses }
   }
@@ -176,9 +176,10 @@ pub fn resend(office: Office, id: Str, addresses: [Name], is_personal: Bool) {
   var letter = Letter.load(held.folder)
   letter.ready_for_resend(addresses)
   if is_personal { letter.is_marked = true }
-  letter.save(held.folder)
 
+  // The wait comes first, so that a resend that's canceled during it has changed nothing.
   _intake = office.lock_intake()
+  letter.save(held.folder)
   office.move_letter(id, Tray.returned, Tray.spool)
 }
 
