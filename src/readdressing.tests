@@ -464,3 +464,20 @@ test "a correction races a post, deliverers and a resend, while anything fails" 
     if results[3].exit_code == 0 or holders() != "ann" { expect holders() == "dora" }
   })
 }
+
+test "a repeated post says that a corrected letter went to someone else" with scenarios {
+  with_cover(() => {
+    id = post_bill("ann")
+    _ = succeed("readdress {id} carl")
+    expect succeed("deliver") == "{id} delivered to 1 desk\n" and holders() == "dora"
+    expect mailroom("post bill.pdf ann") == posted_before(id, "delivered", now_to: "carl")
+  })
+}
+
+test "readdress --personal keeps a corrected letter from a stand-in" with scenarios {
+  with_cover(() => {
+    id = post_bill("ann")
+    expect mailroom("readdress {id} carl --personal") == corrected(id, "carl")
+    expect succeed("deliver") == "{id} delivered to 1 desk\n" and holders() == "carl"
+  })
+}

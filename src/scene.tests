@@ -71,10 +71,11 @@ pub fn overlap(one: Str, other: Str) -> (CommandResult, CommandResult) {
   if is_swapped { (meanwhile, stalled) } else { (stalled, meanwhile) }
 }
 
-pub fn posted_before(id: Str, tray: Str) -> CommandResult {
+pub fn posted_before(id: Str, tray: Str, now_to: Str = "") -> CommandResult {
+  note = if now_to == "" { "" } else { ", now addressed to {now_to}" }
   CommandResult {
     stdout: "{id}\n",
-    stderr: "mailroom: this letter was posted before, and is in {tray}/\n",
+    stderr: "mailroom: this letter was posted before, and is in {tray}/{note}\n",
   }
 }
 
