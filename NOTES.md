@@ -52,6 +52,8 @@
   its folder is kept in `delivered/` or `returned/`. Any difference makes another letter, except
   for `--personal`. The addresses that count are those that it was posted to, and not any that
   `readdress` or `resend` gave it.
+- A repeated post adds `, now addressed to …` to its refusal of a late `--personal` too. It adds
+  nothing if it can't read the letter's record.
 - A letter counts as routed once a plan of it has been saved, even if a desk holds that trip up, it
   reached nobody, or the letter has been resent since. `post --personal` then refuses it, unless
   it's personal already. A plan that `readdress` has dropped doesn't count.

@@ -83,7 +83,13 @@ id=$(mailroom office post bill.txt dora)
 mailroom office readdress $id treasurer
 mailroom office deliver
 ```
-- It keeps its id, and repeating the original post doesn't bring the old addresses back.
+- It keeps its id. **Only the addresses that it was first posted to make a post a repeat,** so posting
+  the scan to its new ones makes a second letter.
+- Repeating the first post doesn't bring the old addresses back. Its message then ends with the new
+  ones, as in `, now addressed to treasurer`, and so it does after a resend to other addresses.
+- To send it to the first addresses after all, give them to `readdress` while it's in the spool, or to
+  `resend` if it has returned. Once it's delivered, post the scan under another file name. That's a
+  new letter, so anyone at those addresses gets it, even if they had the first.
 - A letter that's held up can be corrected too, as long as that trip has given nobody a copy. After
   that it's too late: `readdress` says so, changes nothing and exits with 1.
 - A personal letter stays personal. A resent one keeps its earlier trips on its receipt, and those

@@ -114,7 +114,9 @@ fn post(office: Office, scan: cli.File, addresses: [Name], options: SendOptions)
   (whole, last_name) = scan.text().cut_last('/')
   posted = posting.post(office, scan.path(), last_name else whole, addresses, options.personal)
   if posted.found_in is some(tray) {
-    Log.line("mailroom: this letter was posted before, and is in {tray.name}/")
+    Log.line(
+      "mailroom: this letter was posted before, and is in {tray.name}/{posted.address_note()}"
+    )
   }
 
   Console.print(posted.id)

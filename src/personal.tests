@@ -242,8 +242,10 @@ test "however a repeated post and a resend overlap, neither hangs, and no mark i
     expect resent == CommandResult { stdout: "{id} is back in the spool\n" }
     if mark == "" {
       expect marked == too_late()
+        or marked == refusal("it has already gone out as an ordinary letter, now addressed to fred")
     } else {
-      expect marked == posted_before(id, "returned") or marked == posted_before(id, "spool")
+      expect marked == posted_before(id, "returned")
+        or marked == posted_before(id, "spool", now_to: "fred")
     }
 
     _ = succeed("deliver")

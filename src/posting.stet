@@ -3,6 +3,7 @@ import codec
 import file_details
 import io
 import sha256
+import system
 import ./letters { Letter }
 import ./office { Office, Tray, private_mode, scan_mode }
 import ./rules { Name }
@@ -15,8 +16,15 @@ const unnamed_scan = "scan"
 // With the id before it, this much of a scan's name fits in the 255 bytes that Linux allows.
 const max_kept_name_bytes = 230
 
-// `found_in` is where the letter already was, if it had been posted before.
-pub data Posted { id: Text, found_in: Tray? }
+// `found_in` is where the letter already was, if it had been posted before. `now_to` has its
+// addresses, if they're no longer the ones that it was posted to.
+pub data Posted { id: Text, found_in: Tray?, now_to: List<Name>? = none }
+
+// How a message about a repeated post ends.
+pub fn Posted.address_note(self) -> LogLine {
+  addresses = @now_to else return ""
+  ", now addressed to {system.unquoted_line(addresses.join(", "))}"
+}
 
 // A letter's id is a hash of all that's posted, except whether it's personal. So a scanner that
 // can't tell whether its post went through can repeat it, and nobody gets the letter twice.
@@ -57,7 +65,7 @@ pub fn post(
     // A resend holds its letter while it waits for the intake, so waiting for a letter with the
     // intake locked could hang both.
     drop(intake)
-    make_personal(folder)
+    make_personal(folder, posted)
   }
 
   posted
@@ -83,7 +91,7 @@ fn post_by_draft(
   if office.find(id) is some(tray) {
     office.top.sync(Tray.spool.name)  // Whoever posted it may have been killed before this sync.
     office.top.remove_tree(draft_path)
-    return Posted { id, found_in: tray }
+    return Posted { id, found_in: tray, now_to: other_addresses(office, id, tray, addresses) }
   }
 
   letter = Letter { file_name: file_name_for(id, scan_name), addresses, is_marked: is_personal }
@@ -93,14 +101,24 @@ fn post_by_draft(
   Posted { id, found_in: none }
 }
 
-pub data AlreadyOrdinary {}
+// Call this with the intake locked, so that no resend is under way.
+fn other_addresses(office: Office, id: Str, tray: Tray, posted_to: [Name]) -> List<Name>? {
+  // Its folder is what makes the post a repeat, even if the record there is damaged or gone.
+  letter = Letter.load(office.open_letter(id)) catch _ { return none }
+  addresses = letter.addresses_in(tray)
+  if Set.of(addresses) == Set.of(posted_to) { none } else { addresses }
+}
+
+pub data AlreadyOrdinary { posted: Posted }
 
 pub AlreadyOrdinary is Shown {
-  fn text(self) -> LogLine { "it has already gone out as an ordinary letter" }
+  fn text(self) -> LogLine {
+    "it has already gone out as an ordinary letter{@posted.address_note()}"
+  }
 }
 
 // Makes a letter that was posted before personal, unless it has gone out as an ordinary one.
-fn make_personal(folder: io.Folder) {
+fn make_personal(folder: io.Folder, posted: Posted) {
   // It adds the mark and nothing else, to a letter that's never been routed.
   claim before Letter.save(saved, _) {
     last Letter.load returned found
@@ -110,7 +128,7 @@ fn make_personal(folder: io.Folder) {
   }
 
   // It refuses only a letter that has been routed and isn't personal.
-  claim if fails AlreadyOrdinary {
+  claim if fails AlreadyOrdinary(_) {
     Letter.save never called
       and last Letter.load returned found
       and not found.is_personal()
@@ -118,19 +136,19 @@ fn make_personal(folder: io.Folder) {
   }
 
   // Only a letter that needs the mark is locked, since deliverers pass over one that's locked.
-  if needs_mark(Letter.load(folder)) {
+  if needs_mark(Letter.load(folder), posted) {
     _lock = folder.lock()
     letter = Letter.load(folder)  // Whoever held the lock may have routed or marked it.
-    if needs_mark(letter) { Letter { ..letter, is_marked: true }.save(folder) }
+    if needs_mark(letter, posted) { Letter { ..letter, is_marked: true }.save(folder) }
   }
 
   folder.sync()  // Whoever else made it personal may have been killed before this sync.
 }
 
 // Fails if it's too late for the mark.
-fn needs_mark(letter: Letter) -> Bool {
+fn needs_mark(letter: Letter, posted: Posted) -> Bool {
   if letter.is_personal() { return false }
-  if letter.plan is not none or not letter.earlier.is_empty() { fail AlreadyOrdinary {} }
+  if letter.plan is not none or not letter.earlier.is_empty() { fail AlreadyOrdinary { posted } }
   true
 }
 

@@ -64,7 +64,7 @@ test "a bill that was posted to sales goes only to the treasurer, once it's corr
     expect (malformed.exit_code, malformed.stdout) == (1, "")
     expect malformed.stderr.contains(`"no one" isn't a name`)
 
-    expect mailroom("post bill.txt sales") == posted_before(id, "spool")
+    expect mailroom("post bill.txt sales") == posted_before(id, "spool", now_to: "treasurer, dora")
     expect succeed("deliver") == "{id} delivered to 1 desk\n"
     expect mailroom("readdress {id} ann") == not_in_spool(id)
 
@@ -241,7 +241,8 @@ test "a letter whose ordinary plan was dropped can still be marked as personal" 
   with_cover(() => {
     id = held_up_by_ann("ann")
     _ = succeed("readdress {id} treasurer")
-    expect mailroom("post bill.pdf ann --personal") == posted_before(id, "spool")
+    expect mailroom("post bill.pdf ann --personal")
+      == posted_before(id, "spool", now_to: "treasurer")
     expect succeed("deliver") == "{id} delivered to 1 desk\n" and holders() == "carl"
   })
 }
@@ -303,7 +304,7 @@ test "a correction that succeeds outlasts a power cut, however the post before i
     _ = succeed("readdress {id} treasurer")
 
     power_loss()
-    expect mailroom("post bill.pdf sales") == posted_before(id, "spool")
+    expect mailroom("post bill.pdf sales") == posted_before(id, "spool", now_to: "treasurer")
     expect succeed("deliver") == "{id} delivered to 1 desk\n" and holders() == "dora"
   })
 }
@@ -385,8 +386,12 @@ test "however a correction and a repeated post overlap, the addresses and any ma
   with_cover(() => {
     id = post_bill("sales")
     (mark, holder) = each(("", "dora"), ("--personal", "carl"))
-    expect overlap("readdress {id} treasurer", "post bill.pdf sales {mark}")
-      == (corrected(id, "treasurer"), posted_before(id, "spool"))
+    (result, posted) = overlap("readdress {id} treasurer", "post bill.pdf sales {mark}")
+    expect result == corrected(id, "treasurer")
+
+    // The post reads the letter either before the correction or after it.
+    expect posted == posted_before(id, "spool")
+      or posted == posted_before(id, "spool", now_to: "treasurer")
     expect succeed("deliver") == "{id} delivered to 1 desk\n" and holders() == holder
   })
 }
@@ -471,6 +476,18 @@ test "a repeated post says that a corrected letter went to someone else" with sc
     _ = succeed("readdress {id} carl")
     expect succeed("deliver") == "{id} delivered to 1 desk\n" and holders() == "dora"
     expect mailroom("post bill.pdf ann") == posted_before(id, "delivered", now_to: "carl")
+    expect mailroom("post bill.pdf ann --personal")
+      == refusal("it has already gone out as an ordinary letter, now addressed to carl")
+  })
+}
+
+test "a post is still a repeat if the letter's record is damaged or gone" with scenarios {
+  with_cover(() => {
+    id = post_bill("ann")
+    _ = succeed("deliver")
+    record = "office/delivered/{id}/letter.json"
+    if each(true, false) { write_file(record, "\{") } else { unlink(record) }
+    expect mailroom("post bill.pdf ann") == posted_before(id, "delivered")
   })
 }
 
