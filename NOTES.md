@@ -1,10 +1,7 @@
 # Notes
 
 ## Open questions
-- Should `readdress` be able to stop a trip that has already put a copy on a desk? It's meant for any
-  letter in the spool, but routing that one as if it had just been posted, with only the new
-  addresses on its receipt, would break rules 1, 4 and 6. So it's refused, and the trip goes on. The
-  other way would be to end the trip there, keep it on the receipt, and start another.
+None.
 
 ## Rules that must always hold
 1. Nobody gets a letter twice: not through several groups, not from racing deliverers, and not
@@ -28,6 +25,7 @@
 16. No deliverer, post or resend hangs on a `readdress`.
 17. A new office's mail is closed to other groups, wherever the office is made.
 18. A resend that leaves the letter in `returned/` never changes its addresses.
+19. Once `readdress --personal` has succeeded, the letter is personal, whatever else is running.
 
 ## Other rules
 - Every folder that the program makes, including those above the office, is 775 at most, whatever the

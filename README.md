@@ -92,6 +92,8 @@ mailroom office deliver
   new letter, so anyone at those addresses gets it, even if they had the first.
 - A letter that's held up can be corrected too, as long as that trip has given nobody a copy. After
   that it's too late: `readdress` says so, changes nothing and exits with 1.
+- To mark the letter as you correct it, or afterward, use `readdress ID ADDRESS... --personal`. That
+  works on a resent or held-up letter too, and marks nothing if it's refused.
 - A personal letter stays personal. A resent one keeps its earlier trips on its receipt, and those
   who had it then don't get it again.
 
@@ -101,7 +103,7 @@ mailroom office deliver
 | `rules FILE` | Checks the rules and puts them in force. The first time, it creates the office. |
 | `route ADDRESS... [--on DAY] [--personal]` | Shows where a letter would go. It exits with 1 if there's a dead end. |
 | `post SCAN ADDRESS... [--personal]` | Copies a scan into the spool, and prints the letter's id. It's safe to repeat. |
-| `readdress ID ADDRESS...` | Replaces the addresses of a letter that's waiting in the spool. For a returned one, use `resend`. |
+| `readdress ID ADDRESS... [--personal]` | Replaces the addresses of a letter that's waiting in the spool. For a returned one, use `resend`. |
 | `deliver [--watch]` | Delivers what's in the spool, and with `--watch` whatever arrives. Run as many as you like, and kill them when you like. |
 | `resend ID [ADDRESS...] [--personal]` | Puts a returned letter back in the spool, with new addresses if you give any, and otherwise those of its receipt's last trip. |
 
@@ -194,8 +196,9 @@ power cut.
 **Corrections**
 - `readdress` reads a letter only after it has claimed it in the spool. It succeeds only if it saved
   it with just the addresses that it was given, and with no plan. The file name and the earlier trips
-  stay, and the letter is personal just if it was. (A `confidential` address makes it personal only
-  once it's routed, so correcting that address before then leaves it ordinary.)
+  stay, and the letter is personal just if it was, or `--personal` was given. All that takes one save.
+  (A `confidential` address makes it personal only once it's routed, so correcting that address
+  before then leaves it ordinary.)
 - It drops a plan only if it saw each of that plan's copies still waiting. It says that it's too late
   only if it found one gone, or took one to be on its desk already.
 - When it says that it's too late, or that there's no such letter, it has saved nothing.
@@ -247,7 +250,8 @@ by hand,** that person never gets it, though the receipt says that they did.
   of that name isn't taken for the copy.
 - **That a late mark holds, and hangs nothing,** whatever else is running. That takes the locks and
   the syncs too. Simulations stall `post --personal`, `deliver` and `resend` against each other, and
-  cut the power. A script races real ones.
+  cut the power. A script races real ones. `readdress --personal` is simulated in the same way,
+  against `deliver`, `post` and another `readdress`.
 - **That no copy goes out by the old addresses after a `readdress`, and that it hangs nothing.** That
   takes the locks and the syncs as well. Simulations stall it against `deliver`, `post`, `resend` and
   itself, and cut the power. A script races real ones. That it accepts every letter that has reached
@@ -262,7 +266,7 @@ by hand,** that person never gets it, though the receipt says that they did.
   search.
 - **Refusing a scan** that's still being written or changes before it's copied whole, the five
   seconds' wait, and clearing away the draft of a post that fails.
-- **The addresses** that `post` gives a letter.
+- **The addresses** that `post` gives a letter, and those that a repeated post reports.
 - **The modes** of folders and of the posted scan, and **that a new office is closed.** A script works
   out what others may do from the real owners, modes and ACLs. No test runs as another user, or
   delivers to a desk that belongs to one.

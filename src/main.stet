@@ -28,7 +28,7 @@ type Command =
   // put a letter in the spool, and print its id
   | post(scan: cli.File, address: Addresses, SendOptions)
   // correct the addresses of a letter that's in the spool
-  | readdress(id: Text, address: Addresses)
+  | readdress(id: Text, address: Addresses, SendOptions)
   // deliver the letters in the spool
   | deliver(DeliverOptions)
   // send a returned letter out again
@@ -86,7 +86,8 @@ fn run(path: Path, command: Command) -> u8 {
     :route(addresses, options) => show_route(Office.open(path), parse_names(addresses), options)
     :post(scan, addresses, options) =>
       post(Office.open(path), scan, parse_names(addresses), options)
-    :readdress(id, addresses) => readdress(Office.open(path), id, parse_names(addresses))
+    :readdress(id, addresses, options) =>
+      readdress(Office.open(path), id, parse_names(addresses), options)
     :deliver(options) => deliver(path, options)
     :resend(id, addresses, options) =>
       resend(Office.open(path), id, parse_names(addresses), options)
@@ -123,8 +124,8 @@ fn post(office: Office, scan: cli.File, addresses: [Name], options: SendOptions)
   0
 }
 
-fn readdress(office: Office, id: Str, addresses: [Name]) -> u8 {
-  readdressing.readdress(office, id, addresses)
+fn readdress(office: Office, id: Str, addresses: [Name], options: SendOptions) -> u8 {
+  readdressing.readdress(office, id, addresses, options.personal)
   Console.print("{id} is now addressed to {addresses.join(", ")}")
   0
 }

@@ -21,7 +21,7 @@ pub UnderWay is Shown {
 
 // A deliverer holds a letter from before it reads the record until its last copy is out, so none
 // can still be going by the old addresses. This takes no other lock, so it can't hang anyone.
-pub fn readdress(office: Office, id: Str, addresses: [Name]) {
+pub fn readdress(office: Office, id: Str, addresses: [Name], is_personal: Bool) {
   // The record is read only once that letter is held in the spool.
   claim before Letter.load(folder) {
     any Office.claim_letter(_, tray, name, _) returned claimed {
@@ -34,12 +34,16 @@ pub fn readdress(office: Office, id: Str, addresses: [Name]) {
     last Letter.save(saved, _) returned _ and saved.addresses == addresses and saved.plan is none
   }
 
-  // It keeps its name and its earlier trips, and is personal just if it was.
+  // The addresses and the mark are saved in one step.
+  claim Letter.save.calls.size <= 1
+
+  // It keeps its name and its earlier trips, and is personal just if it was, or is being marked
+  // now.
   claim before Letter.save(saved, _) {
     last Letter.load returned found
       and saved.file_name == found.file_name
       and saved.earlier == found.earlier
-      and saved.is_personal() == found.is_personal()
+      and saved.is_personal() == (found.is_personal() or is_personal)
   }
 
   // Nobody who has had a copy is forgotten: a plan is dropped only if all of its copies still wait.
@@ -76,5 +80,6 @@ pub fn readdress(office: Office, id: Str, addresses: [Name]) {
   // repeat would bring the old addresses back.
   office.top.sync(Tray.spool.name)
   letter.readdress(addresses)
+  if is_personal { letter.is_marked = true }
   letter.save(held.folder)
 }

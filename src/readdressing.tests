@@ -491,10 +491,95 @@ test "a post is still a repeat if the letter's record is damaged or gone" with s
   })
 }
 
+type Waiting = posted | held_up | resent | resent_and_held_up
+
+// Leaves an ordinary bill for Ann in the spool, which has reached nobody.
+fn waiting_for_ann(waiting: Waiting) -> Text {
+  if waiting is :posted { return post_bill("ann") }
+  if waiting is :held_up { return held_up_by_ann("ann") }
+
+  id = post_bill("nobody")
+  _ = succeed("deliver")
+  _ = succeed("resend {id} ann")
+  if waiting is :resent_and_held_up {
+    block_anns_desk(:file, id)
+    expect mailroom("deliver").exit_code == 1
+    unlink("office/desks/ann")
+  }
+
+  id
+}
+
 test "readdress --personal keeps a corrected letter from a stand-in" with scenarios {
   with_cover(() => {
-    id = post_bill("ann")
+    id = waiting_for_ann(each(Waiting.all))
     expect mailroom("readdress {id} carl --personal") == corrected(id, "carl")
     expect succeed("deliver") == "{id} delivered to 1 desk\n" and holders() == "carl"
+  })
+}
+
+test "a readdress --personal that's refused marks nothing" with scenarios {
+  with_cover(() => {
+    returned = post_bill("nobody")
+    id = post_bill("sales")
+    block_anns_desk(:file, id)
+    expect mailroom("deliver").exit_code == 1
+    records = (record_in("returned", returned), record_in("spool", id))
+
+    expect mailroom("readdress {returned} carl --personal") == not_in_spool(returned)
+    expect mailroom("readdress {id} carl --personal") == under_way(id)
+    expect (record_in("returned", returned), record_in("spool", id)) == records
+  })
+}
+
+test "whatever overlaps a readdress --personal that succeeds, the letter stays personal"
+    with scenarios {
+  set_time_limit(120s)
+  with_cover(() => {
+    id = held_up_by_ann("ann")
+    other = each("deliver", "readdress {id} treasurer", "post bill.pdf ann --personal")
+    (result, _) = overlap("readdress {id} carl --personal", other)
+
+    _ = succeed("deliver")
+    expect (result, holders())
+      == if other == "deliver" and result.exit_code != 0 {
+        (not_in_spool(id), "ann")
+      } else {
+        (corrected(id, "carl"), "carl")
+      }
+  })
+}
+
+test "whatever fails, readdress --personal gives the addresses and the mark together"
+    with scenarios {
+  with_cover(() => {
+    id = held_up_by_ann("ann")
+    result = simulate(() => mailroom("readdress {id} carl --personal"))
+    power_loss()
+    _ = succeed("deliver")
+
+    receipt = read_file("office/delivered/{id}/receipt.txt") else panic("there's no receipt")
+    if result.exit_code == 0 or holders() != "ann" {
+      expect holders() == "carl" and receipt.contains("Addressed personally to carl\n")
+    } else {
+      expect receipt.contains("Addressed to ann\n")
+    }
+  })
+}
+
+test "a payslip that's corrected and marked returns, and doesn't go to the stand-in"
+    with scenarios {
+  with_office(() => {
+    install("person ann bob carl dora eve\nforward carl 2000-01-01..: dora")
+    write_file("pay.txt", "Pay for January.\n")
+    id = "835f8215030d54499f4e"
+    expect succeed("post pay.txt ann") == "{id}\n"
+    expect mailroom("readdress {id} carl --personal") == corrected(id, "carl")
+    expect mailroom("post pay.txt ann") == posted_before(id, "spool", now_to: "carl")
+    expect succeed("deliver") == """
+      {id} delivered to 0 desks, and returned to the mailroom
+      {id} dead end: carl: away with no last day
+
+      """
   })
 }
