@@ -75,6 +75,22 @@ exec 3>&-
 mailroom post just-closed.pdf ann > /dev/null
 wait
 
+# Rules are refused while they're open too. They may come through a pipe, or as an open file.
+exec 3>> rules.txt
+expect_refusal 'still open for writing' mailroom rules rules.txt
+exec 3>&-
+in_force=$(mailroom rules rules.txt)
+expect_equal "$({ head -n 1 rules.txt; sleep 2.5; tail -n +2 rules.txt; } | mailroom rules /dev/stdin)" \
+  "$in_force"
+cat rules.txt > pipe &
+expect_equal "$(mailroom rules pipe)" "$in_force"
+wait
+ln -s /dev/stdin input
+for name in /dev/stdin /dev/fd/3 /proc/self/fd/3 input; do
+  expect_equal "$(mailroom rules "$name" < rules.txt 3< rules.txt)" "$in_force"
+done
+expect_refusal 'has no person' mailroom rules /dev/null
+
 # Even with no umask, other users can't get into a folder that holds mail or rules.
 (
   umask 0
