@@ -4,14 +4,17 @@ import file_details
 import io
 import sha256
 import system
+import ./closed_files { ClosedFile }
 import ./letters { Letter }
 import ./office { Office, Tray, private_mode, scan_mode }
 import ./rules { Name }
-import ./scans { Scan }
 
 // There's one draft, which belongs to whoever has the intake locked.
 const draft_path = "drafts/letter"
 const unnamed_scan = "scan"
+
+// Where Linux won't say whether a scan is open, it counts as closed once it's unchanged this long.
+const quiet_time = 5s
 
 // With the id before it, this much of a scan's name fits in the 255 bytes that Linux allows.
 const max_kept_name_bytes = 230
@@ -51,7 +54,7 @@ pub fn post(
     is_personal or (last Office.find returned none and not saved.is_personal())
   }
 
-  scan = Scan.open(scan_path)
+  scan = ClosedFile.open(scan_path, quiet_time)
   intake = office.lock_intake()
   posted = post_by_draft(office, scan, scan_name, addresses, is_personal) catch e {
     // A draft that filled the disk would stop all deliveries. `e` is the failure to report.
@@ -74,7 +77,7 @@ pub fn post(
 // Call this with the intake locked.
 fn post_by_draft(
   office: Office,
-  scan: Scan,
+  scan: ClosedFile,
   scan_name: Str,
   addresses: [Name],
   is_personal: Bool,
@@ -202,7 +205,7 @@ pub fn resend(office: Office, id: Str, addresses: [Name], is_personal: Bool) {
 }
 
 // The scan is copied and not linked, since a scanner may write its next page over the same file.
-fn copy_scan(scan: Scan, draft: io.Folder, edit hash: sha256.Sha256) {
+fn copy_scan(scan: ClosedFile, draft: io.Folder, edit hash: sha256.Sha256) {
   copied = draft.create_new(unnamed_scan, none)
   scan.read_with(piece => {
     hash.add(piece)

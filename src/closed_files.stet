@@ -1,14 +1,11 @@
-// A scanner's file, which can be read only as the scanner left it when it closed it.
+// A file that another program writes, which can be read only as that left it when it closed it.
 import file_details
 import io
 import system
 import tasks
 
-// Where Linux won't say whether a scan is open, it counts as closed once it's unchanged this long.
-const quiet_time = 5s
-
 // `closed_as` is how the file looked at a moment when it counted as closed.
-pub type Scan { file: io.File, closed_as: io.Stat }
+pub type ClosedFile { file: io.File, closed_as: io.Stat }
 
 pub data StillBeingWritten { name: Text }
 
@@ -16,20 +13,21 @@ pub StillBeingWritten is Shown {
   fn text(self) -> LogLine { "{@name} is still open for writing" }
 }
 
-// A scan that's just been closed can stay open a little longer, in a child that the scanner's
-// software forked meanwhile. This gives that two seconds.
-pub fn Scan.open(path: Path) -> Scan {
+// A file that's just been closed can stay open a little longer, in a child that its writer forked
+// meanwhile. This gives that two seconds. Where Linux won't say whether the file is open, it counts
+// as closed once it's unchanged for `quiet_time`.
+pub fn ClosedFile.open(path: Path, quiet_time: Duration) -> ClosedFile {
   file = file_details.open_regular_file(path)
   name = own_name(path)
   for _ in 0..100 {
     before = file.stat()
     is_open = io.is_open_for_writing(name)
-    if is_open is none and tasks.sleep(quiet_time_left(before)) is not :woke { break }
+    if is_open is none and tasks.sleep(time_left(quiet_time, before)) is not :woke { break }
 
     // That answer is about whichever file has the name now.
     after = io.stat(name) else fail file.error(:changed)
     if not after.is_same_file(before) { fail file.error(:changed) }
-    if is_open != true and after == before { return Scan { file, closed_as: before } }
+    if is_open != true and after == before { return ClosedFile { file, closed_as: before } }
     if is_open is none { fail file.error(:changed) }
     if tasks.sleep(20ms) is not :woke { break }
   }
@@ -38,13 +36,13 @@ pub fn Scan.open(path: Path) -> Scan {
 }
 
 // A file that's dated in the future may have changed just now, but no later than that.
-fn quiet_time_left(stat: io.Stat) -> Duration {
+fn time_left(quiet_time: Duration, stat: io.Stat) -> Duration {
   age = Clock.now() - stat.modified.moment()
   (quiet_time - age).clamp(0s, quiet_time)
 }
 
-// Passes the scan on in pieces. They're only a whole scan if this succeeds.
-pub fn Scan.read_with(self, add: fn([u8]) fails io.Error) {
+// Passes the file on in pieces. They're only the whole file if this succeeds.
+pub fn ClosedFile.read_with(self, add: fn([u8]) fails io.Error) {
   @file.read_with(add) catch e {
     @check_unchanged()  // Reading a file that has shrunk only says that it's busy.
     fail e
@@ -53,7 +51,7 @@ pub fn Scan.read_with(self, add: fn([u8]) fails io.Error) {
   @check_unchanged()
 }
 
-fn Scan.check_unchanged(self) {
+fn ClosedFile.check_unchanged(self) {
   if @file.stat() != @closed_as { fail @file.error(:changed) }
 }
 
