@@ -65,11 +65,13 @@ None.
 - Where `post` can't tell, a scan's age goes by its modification time. It waits five seconds at most,
   even for one that's dated in the future, and holds up no other post meanwhile. A scan that's moved
   or replaced in that time counts as changed.
+- `rules` refuses a file that's moved or replaced while it waits for it to be closed. Even where it
+  can't tell whether a file is open, it refuses one that it sees change as it reads.
 - `post` refuses an address that can't be a name. One that's only unknown returns the letter.
 - A `post` that fails removes its draft. One that's killed leaves it until the next `post`.
 - On a desk, a scan's name keeps its last 230 bytes, and control characters become `_`.
 - Rules that define a name twice, or use one that they don't define, are refused whole. Loops and
-  empty groups are accepted.
+  empty groups are accepted. Rules with groups but no person are refused as `has no person` too.
 - If several forwards of one name cover a day, they all apply to an ordinary letter. The absent
   person keeps no copy.
 - For a personal letter, a name that's away with no last day is a dead end, even if that person had

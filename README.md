@@ -122,6 +122,11 @@ at once, but the summary and the receipt wait until the letter is finished.
 DAYS is `2027-01-04`, `2027-01-04..2027-01-15` (both included) or `2027-01-04..`, in the deliverer's
 local time. A name is ASCII letters, digits and `._-`, and case doesn't matter. `#` starts a comment.
 
+`rules` refuses a file that has no person, that stays open for writing for two seconds, or that
+changes while it's read. The old rules then stay in force. Linux only says whether a file is open to
+its owner, or to root, and only on a local disk. **Any other file is taken at once, even if it's
+unfinished,** and so is one that's given as `/dev/stdin` or `/dev/fd/N`. A pipe is read to its end.
+
 ## The office
 ```text
 rules/            every version of the rules, and `current`, which names the one in force
@@ -266,6 +271,7 @@ by hand,** that person never gets it, though the receipt says that they did.
   search.
 - **Refusing a scan** that's still being written or changes before it's copied whole, the five
   seconds' wait, and clearing away the draft of a post that fails.
+- **Refusing a rules file** that's unfinished or has no person.
 - **The addresses** that `post` gives a letter, and those that a repeated post reports.
 - **The modes** of folders and of the posted scan, and **that a new office is closed.** A script works
   out what others may do from the real owners, modes and ACLs. No test runs as another user, or

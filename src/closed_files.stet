@@ -21,7 +21,9 @@ pub fn ClosedFile.open(path: Path, quiet_time: Duration) -> ClosedFile {
   name = own_name(path)
   for _ in 0..100 {
     before = file.stat()
-    is_open = io.is_open_for_writing(name)
+
+    // The limits in package.stet don't let this be asked of a name such as /dev/fd/3.
+    is_open = io.is_open_for_writing(name) catch io.Error { reason: :denied, .. } { none }
     if is_open is none and tasks.sleep(time_left(quiet_time, before)) is not :woke { break }
 
     // That answer is about whichever file has the name now.
@@ -51,6 +53,17 @@ pub fn ClosedFile.read_with(self, add: fn([u8]) fails io.Error) {
   @check_unchanged()
 }
 
+// Reads a file once it's closed, or at once where Linux won't say. A pipe is read to its end.
+pub fn read_text(path: Path) -> Text {
+  closed = ClosedFile.open(path, quiet_time: 0s) catch io.Error { reason: :not_file, .. } {
+    return io.read_text(path)
+  }
+
+  var contents = List<u8>()
+  closed.read_with(piece => contents.extend(piece))
+  contents.into_text() else fail closed.file.error(:not_utf8)
+}
+
 fn ClosedFile.check_unchanged(self) {
   if @file.stat() != @closed_as { fail @file.error(:changed) }
 }
@@ -58,7 +71,13 @@ fn ClosedFile.check_unchanged(self) {
 // Asking whether a link is open for writing says nothing of the file that it leads to.
 fn own_name(path: Path) -> Path {
   // The limits in package.stet allow the target of a link on the command line, except for these.
-  is_inherited = path.display() == "/dev/stdin" or path.display().starts_with("/dev/fd/")
+  is_inherited =
+    ["/dev/stdin", "/dev/fd/", "/proc/"].any(start => path.display().starts_with(start))
   is_link = file_details.metadata(path, false)?.kind is some(:link)
-  if is_link and not is_inherited { system.any_path(io.real_path(path)) } else { path }
+  if is_inherited or not is_link { return path }
+
+  // The link may lead to one of those.
+  target = system.any_path(io.real_path(path))
+  _ = io.stat(target) catch io.Error { reason: :denied, .. } { return path }
+  target
 }

@@ -17,11 +17,21 @@ pub EditedInPlace is Shown {
   }
 }
 
+pub data NoPerson {}
+
+pub NoPerson is Shown {
+  fn text(self) -> LogLine { "the rules file has no person" }
+}
+
 fn version_of(text: Str) -> Text { codec.hex(sha256.sha256(text)[..8]) }
 
-// Puts these rules in force, unless they have a mistake, and returns their version.
+// Puts these rules in force, unless they have a mistake or no person, and returns their version.
 pub fn install(path: Path, text: Str) -> Text {
-  _ = rules_file.parse(text)
+  // The parser accepts rules with no person, since any that are in force already have to load.
+  if not rules_file.parse(text).entries.any((_, entry) => entry.kind is :person) {
+    fail NoPerson {}
+  }
+
   office = Office.create(path)
   version = version_of(text)
   office.top.save("rules/{version}.txt", text)

@@ -3,6 +3,7 @@ import cli
 import io
 import time { Date }
 import ./calendar
+import ./closed_files
 import ./copies
 import ./delivery { Deliverer }
 import ./editions
@@ -97,7 +98,7 @@ fn run(path: Path, command: Command) -> u8 {
 fn parse_names(words: [Text]) -> List<Name> { words.map(word => rules.parse_name(word)) }
 
 fn install_rules(path: Path, file: Path) -> u8 {
-  version = editions.install(path, io.read_text(file))
+  version = editions.install(path, closed_files.read_text(file))
   Console.print("rules {version} are in force")
   0
 }
