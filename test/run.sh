@@ -91,6 +91,17 @@ for name in /dev/stdin /dev/fd/3 /proc/self/fd/3 input; do
 done
 expect_refusal 'has no person' mailroom rules /dev/null
 
+# A watcher stops once its office has been restored from a copy.
+"$PROGRAM" live rules rules.txt > /dev/null
+"$PROGRAM" live post just-closed.pdf ann > /dev/null
+(
+  timeout 60 sh -c 'until [ -n "$(ls live/delivered)" ]; do sleep 0.1; done'
+  mv live old
+  cp -a old live
+) &
+expect_refusal 'was moved or replaced' timeout 60 "$PROGRAM" live deliver --watch
+wait
+
 # Even with no umask, other users can't get into a folder that holds mail or rules.
 (
   umask 0
