@@ -88,4 +88,6 @@ None.
 - `deliver` passes over a letter that another deliverer or `readdress` holds, or that `post` is just
   marking as personal. With `--watch` it tries such letters, and held-up ones, again within five
   seconds, and reports each trouble once.
+- A watcher checks that OFFICE still names its folder before each pass over the spool, so one that's
+  busy finishes that pass first. A deleted office counts as moved.
 - Once a scan has as many hard links as the disk allows, further desks share a second copy of it.

@@ -109,7 +109,9 @@ mailroom office deliver
 
 A command exits with 1 if it fails, and with 2 for a wrong command line. `deliver` fails if trouble
 kept a letter in the spool, but not because one was returned. It prints a held-up letter's dead ends
-at once, but the summary and the receipt wait until the letter is finished.
+at once, but the summary and the receipt wait until the letter is finished. Once OFFICE no longer names
+the folder that a watcher opened, as after a restore, that says `was moved or replaced` and exits with
+1, within ten seconds if it's idle. Start it again.
 
 ## The rules file
 | Line | Meaning |
@@ -271,6 +273,7 @@ by hand,** that person never gets it, though the receipt says that they did.
   search.
 - **Refusing a scan** that's still being written or changes before it's copied whole, the five
   seconds' wait, and clearing away the draft of a post that fails.
+- **That a watcher stops** once its office is moved or replaced.
 - **Refusing a rules file** that's unfinished or has no person.
 - **The addresses** that `post` gives a letter, and those that a repeated post reports.
 - **The modes** of folders and of the posted scan, and **that a new office is closed.** A script works

@@ -17,7 +17,7 @@ pub type Outcome =
   | finished(Plan)
 
 // `edition` saves reading the same rules again for each letter.
-pub type Deliverer { office: Office, edition: Edition? = none }
+pub type Deliverer { pub readonly office: Office, edition: Edition? = none }
 
 pub fn Deliverer.new(take office: Office) -> Deliverer { Deliverer { office } }
 

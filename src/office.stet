@@ -82,6 +82,21 @@ pub fn Office.open(path: Path) -> Office {
   Office { top }
 }
 
+pub data Moved { name: Text }
+
+pub Moved is Shown {
+  fn text(self) -> LogLine { "{@name} was moved or replaced" }
+}
+
+// An open office goes wherever its folder does. This fails unless `path` still leads there.
+pub fn Office.check_is_at(self, path: Path) {
+  if not (io.stat(path) is some(named)
+      and @top.stat() is some(opened)
+      and named.is_same_file(opened)) {
+    fail Moved { name: @top.name }
+  }
+}
+
 // Whoever puts a letter in the spool holds this lock. Deliverers only take letters out, so they
 // don't need it.
 pub fn Office.lock_intake(self) -> io.Lock { @top.subfolder("drafts").lock() }

@@ -7,7 +7,8 @@ import ./letters { Plan }
 import ./office { Office }
 import ./receipts
 
-// No event says that a dead deliverer's letter is free, or that a desk has been mended.
+// No event says that a dead deliverer's letter is free, that a desk has been mended, or that the
+// office has been moved.
 const retry_interval = 5s
 
 // What's been reported of a letter that's still in the spool: the lines that say why, and the plan
@@ -25,8 +26,14 @@ pub fn once(path: Path) -> Bool {
 
 // Delivers letters as they arrive. It needs no orderly stop, since it's safe to kill at any point.
 pub fn watch(path: Path) {
-  var deliverer = Deliverer.new(Office.open(path)), troubles: Troubles = Map()
+  var deliverer = Deliverer.new(Office.open(path))
+  watch_spool(edit deliverer, path) catch io.Error(e) {
+    deliverer.office.check_is_at(path)  // That may be why it failed.
+    fail e
+  }
+}
 
+fn watch_spool(edit deliverer: Deliverer, path: Path) {
   // The watch begins before the first pass, so that no letter can arrive unseen between the two.
   spool: Path = "{path}/spool"
   watcher = match Watch.open() {
@@ -35,7 +42,10 @@ pub fn watch(path: Path) {
   }
 
   if Watch.add(watcher, spool) is :failed(reason) { fail io.error(spool, reason) }
+
+  var troubles: Troubles = Map()
   while not tasks.is_canceled() {
+    deliverer.office.check_is_at(path)
     troubles = pass(edit deliverer, troubles)
     tasks.limit_waits(retry_interval, () => wait_for_arrival(watcher, spool))
   }
