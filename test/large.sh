@@ -54,3 +54,5 @@ test "$("$PROGRAM" office readdress "$id" $(seq -f 'team%g' 1 999))" \
   = "$id is now addressed to $(seq -f 'team%g' -s ', ' 1 999)"
 test "$("$PROGRAM" office deliver)" = "$id delivered to 65,934 desks"
 test "$(find office/desks -name "$id-*" | wc -l)" = 65934
+note=$("$PROGRAM" office post lift.txt everyone 2>&1 > /dev/null)
+test "${note#*delivered/, }" = "now addressed to $(seq -f 'team%g' -s ', ' 1 999)"
