@@ -32,8 +32,10 @@ None.
   umask. The exception is below a default ACL, where Linux ignores the umask: the folders that are
   made down to a new office get what that ACL allows.
 - An office is new until it has `rules/current`. Any of its rules, drafts, trays and desks that are
-  there by then are closed too, and root takes them from another owner, even a desk. Any other folder
-  that's there already keeps its mode, except that a new office that all may write to becomes sticky.
+  there by then are closed too. Run as root, `rules` takes those and the office's own folder from any
+  other owner.
+- Any other folder that's there already keeps its mode, except that a new office's own folder becomes
+  sticky if all may write to it.
 - The mailroom user's group may read the desks, as far as the umask allows, so that the mailroom can
   still deliver to a desk that's been given to its owner.
 - A letter's rules and day are fixed when a deliverer saves its plan, and not when it's posted.

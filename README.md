@@ -71,8 +71,9 @@ Outcome: delivered to 1 desk
 - Someone is back on the first later day that none of their forwards covers. A group that'll be back
   passes the letter to its own members. A person or a group with no such day is a dead end, `away
   with no last day`, so the letter returns.
-- If you forgot the mark, repeat the post with `--personal`. Once the letter has been routed as an
-  ordinary one, that's too late: `post` says so, prints no id and exits with 1.
+- If you forgot the mark, repeat the post with `--personal`, and with the addresses that you first
+  gave. Once the letter has been routed as an ordinary one, that's too late: `post` says so, prints no
+  id and exits with 1.
 
 ## Correcting an address
 While a letter waits in the spool, `readdress` replaces its addresses. The next deliverer routes it
@@ -109,9 +110,10 @@ mailroom office deliver
 
 A command exits with 1 if it fails, and with 2 for a wrong command line. `deliver` fails if trouble
 kept a letter in the spool, but not because one was returned. It prints a held-up letter's dead ends
-at once, but the summary and the receipt wait until the letter is finished. Once OFFICE no longer names
-the folder that a watcher opened, as after a restore, that says `was moved or replaced` and exits with
-1, within ten seconds if it's idle. Start it again.
+at once, but the summary and the receipt wait until the letter is finished.
+
+A watcher stops once OFFICE no longer names the folder that it opened, as after a restore. It says
+`was moved or replaced` and exits with 1, within ten seconds if it's idle, so start it again.
 
 ## The rules file
 | Line | Meaning |
@@ -150,9 +152,8 @@ someone their desk, make them its owner, and keep it writable for the mailroom's
 file, so that would let them rewrite other people's mail.
 
 Every new folder is 775 at most, whatever the umask. But if the office is to go below a folder whose
-default ACL lets other users write, make its parent yourself first. Whoever may write to a folder
-above the office can swap the whole office, and in a setgid folder that includes those that are made
-on the way, if the umask is 002.
+default ACL lets other users write, or below a setgid one with umask 002, make its parent yourself
+first. Whoever may write to a folder above the office can swap the whole office.
 
 A new office may be in a shared folder. The first `rules` gives the office and its folders the
 mailroom user's own group, and removes their ACLs. If it can't close one, it names that folder, exits
