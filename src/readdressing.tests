@@ -583,3 +583,43 @@ test "a payslip that's corrected and marked returns, and doesn't go to the stand
       """
   })
 }
+
+test "readdress --personal marks a letter with several addresses, which then can't be redirected"
+    with scenarios {
+  with_office(() => {
+    write_file("bill.txt", "Please pay 400.\n")
+    write_file("typo.txt", "person ann\nrole treasurer: anne\n")
+    write_file(
+      "rules.txt",
+      """
+        person ann bob carl dora fred
+        department sales: ann bob
+        role treasurer: carl
+        forward carl 2000-01-01..2999-01-17: dora
+        forward fred 2000-01-01..: dora
+
+        """,
+    )
+
+    write_file("office/desks/bob", "not a folder")
+    expect succeed("rules rules.txt") == "rules ecad36c2036a18c6 are in force\n"
+    expect mailroom("rules typo.txt") == refusal(`line 2: "anne" isn't defined`)
+    expect succeed("route treasurer sales --on 2027-01-09")
+      == "sales > ann\nsales > bob\ntreasurer > carl (away) > dora\n"
+
+    id = "5ef752a37165aa36d75a"
+    expect succeed("post bill.txt dora") == "{id}\n"
+    expect mailroom("readdress {id} treasurer sales fred --personal")
+      == corrected(id, "treasurer, sales, fred")
+    expect mailroom("deliver") == CommandResult {
+      ..refusal("{id} stays in the spool: \"office/desks/bob\": it isn't a folder"),
+      stdout: "{id} dead end: fred: away with no last day\n",
+    }
+
+    expect mailroom("readdress {id} dora") == under_way(id)
+    expect mailroom("resend {id} dora") == refusal("there's no letter {id} in returned/")
+
+    unlink("office/desks/bob")  // `holders` can't look into a desk that's a file.
+    expect holders() == "ann carl"
+  })
+}
