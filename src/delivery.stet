@@ -54,7 +54,7 @@ pub fn Deliverer.deliver(edit self, id: Str) -> Outcome {
   claim before Letter.save(saved, _) {
     last Letter.load returned found
       and last Letter.plan_trip returned plan
-      and saved == Letter { ..found, plan }
+      and saved == found.with_plan(plan)
       and last copies.prepare(_, scan, people) returned _
       and scan == found.file_name
       and plan.is_for(people)
@@ -199,7 +199,7 @@ fn Deliverer.settle_plan(edit self, folder: io.Folder, edit letter: Letter) -> P
 
   plan = letter.plan_trip(edition, calendar.today())
   copies.prepare(folder, letter.file_name, plan.recipients())
-  letter.plan = plan
+  letter.set_plan(plan)
   letter.save(folder)
   plan
 }

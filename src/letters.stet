@@ -47,15 +47,21 @@ pub fn Plan.tray(self) -> Tray {
   if has_reached_nobody or not @dead_ends.is_empty() { :returned } else { :delivered }
 }
 
-// `file_name` is the scan's name, both in the letter's folder and on each desk. `addresses` and
-// `plan` are for its current trip, and `earlier` has the trips from which it returned. `is_marked`
-// says that a clerk gave it `--personal`, or that `readdress` dropped a personal plan of it.
-pub data Letter {
-  file_name: Text,
-  addresses: List<Name>,
-  plan: Plan? = none,
-  earlier: List<Plan> = [],
-  is_marked: Bool = false,
+// Other modules read a letter's fields, but change them only through the methods here.
+pub type Letter {
+  // The scan's name, both in the letter's folder and on each desk.
+  pub readonly file_name: Text,
+
+  // Where its current trip goes. In returned/ a failed resend may have left others here, so ask
+  // `addresses_in` of a letter that may be there.
+  pub readonly addresses: List<Name>,
+
+  // The current trip's plan, once it's routed, and those of the trips from which it was resent.
+  pub readonly plan: Plan? = none,
+  pub readonly earlier: List<Plan> = [],
+
+  // A clerk gave it `--personal`, or `readdress` dropped a personal plan of it.
+  pub readonly is_marked: Bool = false,
 }
 
 // Defaults are left out, so a deliverer from before personal letters can still read an ordinary
@@ -74,6 +80,10 @@ pub fn Letter.is_personal(self) -> Bool {
 
   @is_marked or @plan?.is_personal == true or @earlier.any(trip => trip.is_personal)
 }
+
+// For the claims of other modules, which can't build a letter.
+pub spec fn Letter.with_plan(self, plan: Plan) -> Letter { Letter { ..self, plan } }
+pub spec fn Letter.with_mark(self) -> Letter { Letter { ..self, is_marked: true } }
 
 spec fn Letter.has_reached(self, person: Name) -> Bool {
   any trip in @earlier {
@@ -168,19 +178,29 @@ pub fn Letter.addresses_in(self, tray: Tray) -> List<Name> {
   if @earlier.last() is some(trip) { trip.addresses } else { @addresses }
 }
 
+pub fn Letter.new(take file_name: Text, addresses: [Name], is_personal: Bool) -> Letter {
+  Letter { file_name, addresses, is_marked: is_personal }
+}
+
+pub fn Letter.mark_personal(edit self) { @is_marked = true }
+
+pub fn Letter.set_plan(edit self, take plan: Plan) { @plan = plan }
+
 // Readies a returned letter for another trip. With no addresses, it keeps the ones that it had.
-pub fn Letter.ready_for_resend(edit self, addresses: [Name]) {
+pub fn Letter.ready_for_resend(edit self, addresses: [Name], is_personal: Bool) {
   // It forgets nobody who has had it.
   claim @earlier
     == if old @plan is some(finished) { old @earlier + [finished] } else { old @earlier }
 
   @addresses = if addresses.is_empty() { @addresses_in(:returned) } else { addresses }
   if @plan.take() is some(finished) { @earlier.push(finished) }
+  if is_personal { @mark_personal() }
 }
 
 // Starts the current trip again, to other addresses. Call this only if its plan has served nobody.
-pub fn Letter.readdress(edit self, addresses: [Name]) {
-  if @plan.take() is some(dropped) and dropped.is_personal { @is_marked = true }
+pub fn Letter.readdress(edit self, addresses: [Name], is_personal: Bool) {
+  dropped = @plan.take()
+  if is_personal or dropped?.is_personal == true { @mark_personal() }
   @addresses = addresses
 }
 

@@ -97,7 +97,7 @@ fn post_by_draft(
     return Posted { id, found_in: tray, now_to: other_addresses(office, id, tray, addresses) }
   }
 
-  letter = Letter { file_name: file_name_for(id, scan_name), addresses, is_marked: is_personal }
+  letter = Letter.new(file_name_for(id, scan_name), addresses, is_personal)
   draft.rename(unnamed_scan, letter.file_name)
   letter.save(draft)
   office.top.rename_new(draft_path, Tray.spool.path_of(id))
@@ -127,7 +127,7 @@ fn make_personal(folder: io.Folder, posted: Posted) {
     last Letter.load returned found
       and found.plan is none
       and found.earlier.is_empty()
-      and saved == Letter { ..found, is_marked: true }
+      and saved == found.with_mark()
   }
 
   // It refuses only a letter that has been routed and isn't personal.
@@ -141,8 +141,11 @@ fn make_personal(folder: io.Folder, posted: Posted) {
   // Only a letter that needs the mark is locked, since deliverers pass over one that's locked.
   if needs_mark(Letter.load(folder), posted) {
     _lock = folder.lock()
-    letter = Letter.load(folder)  // Whoever held the lock may have routed or marked it.
-    if needs_mark(letter, posted) { Letter { ..letter, is_marked: true }.save(folder) }
+    var letter = Letter.load(folder)  // Whoever held the lock may have routed or marked it.
+    if needs_mark(letter, posted) {
+      letter.mark_personal()
+      letter.save(folder)
+    }
   }
 
   folder.sync()  // Whoever else made it personal may have been killed before this sync.
@@ -195,8 +198,7 @@ pub fn resend(office: Office, id: Str, addresses: [Name], is_personal: Bool) {
 
   held = office.claim_letter(Tray.returned, id, forever) else fail NotReturned { id }
   var letter = Letter.load(held.folder)
-  letter.ready_for_resend(addresses)
-  if is_personal { letter.is_marked = true }
+  letter.ready_for_resend(addresses, is_personal)
 
   // The wait comes first, so that a resend that's canceled during it has changed nothing.
   _intake = office.lock_intake()

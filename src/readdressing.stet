@@ -79,7 +79,6 @@ pub fn readdress(office: Office, id: Str, addresses: [Name], is_personal: Bool) 
   // Whoever posted the letter may have died before syncing. If a power cut undid that post, its
   // repeat would bring the old addresses back.
   office.top.sync(Tray.spool.name)
-  letter.readdress(addresses)
-  if is_personal { letter.is_marked = true }
+  letter.readdress(addresses, is_personal)
   letter.save(held.folder)
 }
