@@ -11,6 +11,7 @@ import ./letters { Letter }
 import ./office { Office }
 import ./posting
 import ./readdressing
+import ./resending
 import ./routing
 import ./rules { Name }
 import ./spool_run
@@ -56,12 +57,12 @@ RouteOptions is cli.Cli { on as "--on DAY" }
 // The claims on these functions cover the whole program, since no command can go around them.
 claim never uses copies.prepare except [Deliverer.deliver]
 claim never uses copies.hand_over except [Deliverer.deliver]
-claim never uses Office.move_letter except [Deliverer.deliver, posting.resend]
+claim never uses Office.move_letter except [Deliverer.deliver, resending.resend]
 
 claim never uses Letter.save except [
   Deliverer.deliver,
   posting.post,
-  posting.resend,
+  resending.resend,
   readdressing.readdress,
 ]
 
@@ -70,7 +71,7 @@ claim never uses files except [
   Office.open,
   editions.install,
   posting.post,
-  posting.resend,
+  resending.resend,
   readdressing.readdress,
   Deliverer.waiting_letters,
   Deliverer.deliver,
@@ -141,7 +142,7 @@ fn deliver(path: Path, options: DeliverOptions) -> u8 {
 }
 
 fn resend(office: Office, id: Str, addresses: [Name], options: SendOptions) -> u8 {
-  posting.resend(office, id, addresses, options.personal)
+  resending.resend(office, id, addresses, options.personal)
   Console.print("{id} is back in the spool")
   0
 }
