@@ -116,12 +116,7 @@ fn show_route(office: Office, addresses: [Name], options: RouteOptions) -> u8 {
 fn post(office: Office, scan: cli.File, addresses: [Name], options: SendOptions) -> u8 {
   (whole, last_name) = scan.text().cut_last('/')
   posted = posting.post(office, scan.path(), last_name else whole, addresses, options.personal)
-  if posted.found_in is some(tray) {
-    Log.line(
-      "mailroom: this letter was posted before, and is in {tray.name}/{posted.address_note()}"
-    )
-  }
-
+  if posted.repeat is some(repeat) { Log.line("mailroom: {repeat}") }
   Console.print(posted.id)
   0
 }

@@ -6,6 +6,7 @@ import sha256
 import system
 import ./closed_files { ClosedFile }
 import ./letters { Letter }
+import ./marking
 import ./office { Office, Tray, private_mode, scan_mode }
 import ./rules { Name }
 
@@ -19,12 +20,28 @@ const quiet_time = 5s
 // With the id before it, this much of a scan's name fits in the 255 bytes that Linux allows.
 const max_kept_name_bytes = 230
 
-// `found_in` is where the letter already was, if it had been posted before. `now_to` has its
-// addresses, if they're no longer the ones that it was posted to.
-pub data Posted { id: Text, found_in: Tray?, now_to: List<Name>? = none }
+// `repeat` is none if this post made the letter.
+pub data Posted { id: Text, repeat: Repeat? }
 
-// How a message about a repeated post ends.
-pub fn Posted.address_note(self) -> LogLine {
+// What a post found of a letter that had been posted before. `now_to` has its addresses, if they're
+// no longer the ones that it was posted to.
+pub data Repeat { tray: Tray, now_to: List<Name>? }
+
+pub Repeat is Shown {
+  fn text(self) -> LogLine {
+    "this letter was posted before, and is in {@tray.name}/{@address_note()}"
+  }
+}
+
+pub data AlreadyOrdinary { repeat: Repeat }
+
+pub AlreadyOrdinary is Shown {
+  fn text(self) -> LogLine {
+    "it has already gone out as an ordinary letter{@repeat.address_note()}"
+  }
+}
+
+fn Repeat.address_note(self) -> LogLine {
   addresses = @now_to else return ""
   ", now addressed to {system.unquoted_line(addresses.join(", "))}"
 }
@@ -54,6 +71,11 @@ pub fn post(
     is_personal or (last Office.find returned none and not saved.is_personal())
   }
 
+  // It says that it's too late only if the mark was refused for that reason.
+  claim if fails AlreadyOrdinary(_) {
+    any marking.make_personal failed reason { reason is marking.TooLate(_) }
+  }
+
   scan = ClosedFile.open(scan_path, quiet_time)
   intake = office.lock_intake()
   posted = post_by_draft(office, scan, scan_name, addresses, is_personal) catch e {
@@ -62,13 +84,13 @@ pub fn post(
     fail e
   }
 
-  if is_personal and posted.found_in is not none {
+  if is_personal and posted.repeat is some(repeat) {
     folder = office.open_letter(posted.id)
 
     // A resend holds its letter while it waits for the intake, so waiting for a letter with the
     // intake locked could hang both.
     drop(intake)
-    make_personal(folder, posted)
+    marking.make_personal(folder) catch marking.TooLate(_) { fail AlreadyOrdinary { repeat } }
   }
 
   posted
@@ -94,14 +116,15 @@ fn post_by_draft(
   if office.find(id) is some(tray) {
     office.top.sync(Tray.spool.name)  // Whoever posted it may have been killed before this sync.
     office.top.remove_tree(draft_path)
-    return Posted { id, found_in: tray, now_to: other_addresses(office, id, tray, addresses) }
+    now_to = other_addresses(office, id, tray, addresses)
+    return Posted { id, repeat: Repeat { tray, now_to } }
   }
 
   letter = Letter.new(file_name_for(id, scan_name), addresses, is_personal)
   draft.rename(unnamed_scan, letter.file_name)
   letter.save(draft)
   office.top.rename_new(draft_path, Tray.spool.path_of(id))
-  Posted { id, found_in: none }
+  Posted { id, repeat: none }
 }
 
 // Call this with the intake locked, so that no resend is under way.
@@ -110,52 +133,6 @@ fn other_addresses(office: Office, id: Str, tray: Tray, posted_to: [Name]) -> Li
   letter = Letter.load(office.open_letter(id)) catch _ { return none }
   addresses = letter.addresses_in(tray)
   if Set.of(addresses) == Set.of(posted_to) { none } else { addresses }
-}
-
-pub data AlreadyOrdinary { posted: Posted }
-
-pub AlreadyOrdinary is Shown {
-  fn text(self) -> LogLine {
-    "it has already gone out as an ordinary letter{@posted.address_note()}"
-  }
-}
-
-// Makes a letter that was posted before personal, unless it has gone out as an ordinary one.
-fn make_personal(folder: io.Folder, posted: Posted) {
-  // It adds the mark and nothing else, to a letter that's never been routed.
-  claim before Letter.save(saved, _) {
-    last Letter.load returned found
-      and found.plan is none
-      and found.earlier.is_empty()
-      and saved == found.with_mark()
-  }
-
-  // It refuses only a letter that has been routed and isn't personal.
-  claim if fails AlreadyOrdinary(_) {
-    Letter.save never called
-      and last Letter.load returned found
-      and not found.is_personal()
-      and (found.plan is not none or not found.earlier.is_empty())
-  }
-
-  // Only a letter that needs the mark is locked, since deliverers pass over one that's locked.
-  if needs_mark(Letter.load(folder), posted) {
-    _lock = folder.lock()
-    var letter = Letter.load(folder)  // Whoever held the lock may have routed or marked it.
-    if needs_mark(letter, posted) {
-      letter.mark_personal()
-      letter.save(folder)
-    }
-  }
-
-  folder.sync()  // Whoever else made it personal may have been killed before this sync.
-}
-
-// Fails if it's too late for the mark.
-fn needs_mark(letter: Letter, posted: Posted) -> Bool {
-  if letter.is_personal() { return false }
-  if letter.plan is not none or not letter.earlier.is_empty() { fail AlreadyOrdinary { posted } }
-  true
 }
 
 // The scan is copied and not linked, since a scanner may write its next page over the same file.
