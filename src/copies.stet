@@ -8,7 +8,8 @@
 import file_changes
 import file_details
 import io
-import ./office { Office, private_mode, scan_mode }
+import ./layout { desk_of, private_mode, scan_mode }
+import ./office { Office }
 import ./rules { Name }
 
 const waiting = "copies"
@@ -188,7 +189,7 @@ pub fn hand_over(
   }
 
   // A power cut that took a new desk away would take the copy in it too.
-  office.top.sync("desks")
+  office.top.sync(layout.desks_folder)
   for at, person in ready {
     invariant if failures.is_empty() {
       (every other in people { was_gone(other) or ready.has(other) })
@@ -247,7 +248,6 @@ pub fn has_any_gone_out(office: Office, letter: io.Folder, file_name: Str, peopl
 }
 
 fn copy_for(person: Name) -> Text { "{waiting}/{person}" }
-fn desk_of(person: Name) -> Text { "desks/{person}" }
 
 fn move_to_desk(office: Office, letter: io.Folder, file_name: Str, person: Name) {
   // It succeeds only if it renamed the copy, or found that very file on the desk.

@@ -4,8 +4,9 @@ import io
 import ./calendar
 import ./copies
 import ./editions { Edition }
+import ./layout { Tray }
 import ./letters { Letter, Plan }
-import ./office { Office, Tray }
+import ./office { Office }
 import ./receipts
 import ./rules { Name }
 

@@ -3,6 +3,7 @@
 // of an edit.
 import codec
 import sha256
+import ./layout
 import ./office { Office }
 import ./rules { Rules }
 import ./rules_file
@@ -34,15 +35,15 @@ pub fn install(path: Path, text: Str) -> Text {
 
   office = Office.create(path)
   version = version_of(text)
-  office.top.save("rules/{version}.txt", text)
-  office.top.save("rules/current", "{version}\n")
+  office.top.save(layout.rules_of(version), text)
+  office.top.save(layout.current_rules, "{version}\n")
   version
 }
 
-pub fn current_version(office: Office) -> Text { office.top.read_text("rules/current").trim() }
+pub fn current_version(office: Office) -> Text { office.top.read_text(layout.current_rules).trim() }
 
 pub fn load(office: Office, version: Str) -> Edition {
-  text = office.top.read_text("rules/{version}.txt")
+  text = office.top.read_text(layout.rules_of(version))
   if version_of(text) != version { fail EditedInPlace { version } }
   Edition { version, rules: rules_file.parse(text) }
 }

@@ -3,7 +3,7 @@ import io
 import json { Json }
 import time { Date }
 import ./editions { Edition }
-import ./office { Tray }
+import ./layout { Tray }
 import ./routing { DeadEnd, Route }
 import ./rules { Name, Terms }
 

@@ -2,20 +2,7 @@
 import file_details
 import io
 import ./access
-
-// Other users can't read anyone's mail until they're given their own desk.
-pub const private_mode = 0o770
-
-// Other users may pass through the folders above their desk, but not make or swap anything there.
-const passage_mode = 0o775
-
-// All the copies are one file, so no recipient may write to it. Their folders decide who can read.
-pub const scan_mode = 0o444
-
-// A letter is a folder in one of these. It moves by a rename, so it's never in two, or in none.
-pub type Tray = spool | returned | delivered
-
-pub fn Tray.path_of(self, id: Str) -> Text { "{@name}/{id}" }
+import ./layout { Tray, passage_mode, private_mode }
 
 // Recipients can write inside this tree, so all access goes through `top`, which follows no link.
 pub data Office { top: io.Folder }
@@ -43,13 +30,14 @@ pub fn Office.create(path: Path) -> Office {
 
   // This comes first, so that the folders below get no other group or ACL from it.
   if is_new { access.protect_names(top) }
-  for name in ["rules", "drafts", "desks"] + Tray.all.map(tray => tray.name) {
-    mode = if name == "desks" { passage_mode } else { private_mode }
+  for name in [layout.rules_folder, layout.drafts_folder, layout.desks_folder]
+      + Tray.all.map(tray => tray.name) {
+    mode = if name == layout.desks_folder { passage_mode } else { private_mode }
     top.make_folders(name, mode)
     if is_new { access.close(top.subfolder(name), mode) }
   }
 
-  if is_new { close_desks(top.subfolder("desks")) }
+  if is_new { close_desks(top.subfolder(layout.desks_folder)) }
   Office { top }
 }
 
@@ -60,7 +48,7 @@ fn close_desks(desks: io.Folder) {
   }
 }
 
-fn has_rules(top: io.Folder) -> Bool { top.exists("rules/current") }
+fn has_rules(top: io.Folder) -> Bool { top.exists(layout.current_rules) }
 
 // Opens a folder, and makes it and those above it if they're missing. The limits in package.stet
 // allow that only by a call that takes no mode, so this tightens the umask for that call.
@@ -99,7 +87,7 @@ pub fn Office.check_is_at(self, path: Path) {
 
 // Whoever puts a letter in the spool holds this lock. Deliverers only take letters out, so they
 // don't need it.
-pub fn Office.lock_intake(self) -> io.Lock { @top.subfolder("drafts").lock() }
+pub fn Office.lock_intake(self) -> io.Lock { @top.subfolder(layout.drafts_folder).lock() }
 
 // Call this with the intake locked. The spool comes first, so a letter that leaves it during the
 // search is still found.

@@ -5,13 +5,12 @@ import io
 import sha256
 import system
 import ./closed_files { ClosedFile }
+import ./layout { Tray, draft_path, private_mode, scan_mode }
 import ./letters { Letter }
 import ./marking
-import ./office { Office, Tray, private_mode, scan_mode }
+import ./office { Office }
 import ./rules { Name }
 
-// There's one draft, which belongs to whoever has the intake locked.
-const draft_path = "drafts/letter"
 const unnamed_scan = "scan"
 
 // Where Linux won't say whether a scan is open, it counts as closed once it's unchanged this long.

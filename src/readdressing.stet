@@ -1,8 +1,9 @@
 // Corrects the addresses of a letter that's waiting in the spool.
 import io
 import ./copies
+import ./layout { Tray }
 import ./letters { Letter }
-import ./office { Office, Tray }
+import ./office { Office }
 import ./rules { Name }
 
 pub data NotInSpool { id: Text }

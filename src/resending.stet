@@ -1,6 +1,7 @@
 // Puts a returned letter back in the spool.
+import ./layout { Tray }
 import ./letters { Letter }
-import ./office { Office, Tray }
+import ./office { Office }
 import ./rules { Name }
 
 pub data NotReturned { id: Text }
