@@ -4,6 +4,7 @@
 import codec
 import sha256
 import ./layout
+import ./new_office
 import ./office { Office }
 import ./rules { Rules }
 import ./rules_file
@@ -33,7 +34,7 @@ pub fn install(path: Path, text: Str) -> Text {
     fail NoPerson {}
   }
 
-  office = Office.create(path)
+  office = new_office.create(path)
   version = version_of(text)
   office.top.save(layout.rules_of(version), text)
   office.top.save(layout.current_rules, "{version}\n")

@@ -1,6 +1,8 @@
 // What's where in an office, and with which mode. Paths are from the office's own folder.
 import ./rules { Name }
 
+pub type Mode = Int where 0 <= it <= 0o777
+
 // Other users can't read anyone's mail until they're given their own desk.
 pub const private_mode = 0o770
 
@@ -18,6 +20,16 @@ pub fn Tray.path_of(self, id: Str) -> Text { "{@name}/{id}" }
 pub const rules_folder = "rules"
 pub const drafts_folder = "drafts"
 pub const desks_folder = "desks"
+
+// The folders that are directly in an office, each with its mode.
+pub const folders: List<(Text, Mode)> = [
+  (rules_folder, private_mode),
+  (drafts_folder, private_mode),
+  (desks_folder, passage_mode),
+  (Tray.spool.name, private_mode),
+  (Tray.returned.name, private_mode),
+  (Tray.delivered.name, private_mode),
+]
 
 // This file names the version of the rules that's in force.
 pub const current_rules = "{rules_folder}/current"

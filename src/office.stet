@@ -1,8 +1,6 @@
-// The folder that holds an office's rules, letters and desks. README.md shows its layout.
-import file_details
+// An open office, and the two locks by which commands share it: the intake's and each letter's.
 import io
-import ./access
-import ./layout { Tray, passage_mode, private_mode }
+import ./layout { Tray }
 
 // Recipients can write inside this tree, so all access goes through `top`, which follows no link.
 pub data Office { top: io.Folder }
@@ -15,74 +13,13 @@ pub NotAnOffice is Shown {
   }
 }
 
-// Opens an office, and makes whatever it lacks. One that has no rules yet is new, and is closed to
-// other users before it gets any.
-pub fn Office.create(path: Path) -> Office {
-  // A mode that's asked for holds even where a default ACL takes the umask's place.
-  if not io.exists(path) {
-    file_details.make_folder(path, passage_mode) catch e {
-      if e.reason is not :exists | :missing { fail e }
-    }
-  }
-
-  top = open_with_passage(path)
-  is_new = not has_rules(top)
-
-  // This comes first, so that the folders below get no other group or ACL from it.
-  if is_new { access.protect_names(top) }
-  for name in [layout.rules_folder, layout.drafts_folder, layout.desks_folder]
-      + Tray.all.map(tray => tray.name) {
-    mode = if name == layout.desks_folder { passage_mode } else { private_mode }
-    top.make_folders(name, mode)
-    if is_new { access.close(top.subfolder(name), mode) }
-  }
-
-  if is_new { close_desks(top.subfolder(layout.desks_folder)) }
-  Office { top }
-}
-
-// Anyone may pass through desks/, so a desk that's there already has to be closed itself.
-fn close_desks(desks: io.Folder) {
-  for entry in desks.list() {
-    if entry.stat.kind is :folder { access.close(desks.subfolder(entry.name), private_mode) }
-  }
-}
-
-fn has_rules(top: io.Folder) -> Bool { top.exists(layout.current_rules) }
-
-// Opens a folder, and makes it and those above it if they're missing. The limits in package.stet
-// allow that only by a call that takes no mode, so this tightens the umask for that call.
-fn open_with_passage(path: Path) -> io.Folder {
-  umask = ProcessControl.umask(0o777)
-  _ = ProcessControl.umask(umask | (0o777 & ~passage_mode))
-  folder = io.Folder.open_or_create(path) catch e {
-    _ = ProcessControl.umask(umask)
-    fail e
-  }
-
-  _ = ProcessControl.umask(umask)
-  folder
-}
+// An office is new until it has rules.
+pub fn has_rules(top: io.Folder) -> Bool { top.exists(layout.current_rules) }
 
 pub fn Office.open(path: Path) -> Office {
   top = io.Folder.open_to_edit(path)
   if not has_rules(top) { fail NotAnOffice {} }
   Office { top }
-}
-
-pub data Moved { name: Text }
-
-pub Moved is Shown {
-  fn text(self) -> LogLine { "{@name} was moved or replaced" }
-}
-
-// An open office goes wherever its folder does. This fails unless `path` still leads there.
-pub fn Office.check_is_at(self, path: Path) {
-  if not (io.stat(path) is some(named)
-      and @top.stat() is some(opened)
-      and named.is_same_file(opened)) {
-    fail Moved { name: @top.name }
-  }
 }
 
 // Whoever puts a letter in the spool holds this lock. Deliverers only take letters out, so they

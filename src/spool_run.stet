@@ -28,7 +28,7 @@ pub fn once(path: Path) -> Bool {
 pub fn watch(path: Path) {
   var deliverer = Deliverer.new(Office.open(path))
   watch_spool(edit deliverer, path) catch io.Error(e) {
-    deliverer.office.check_is_at(path)  // That may be why it failed.
+    check_is_at(deliverer.office, path)  // That may be why it failed.
     fail e
   }
 }
@@ -45,9 +45,24 @@ fn watch_spool(edit deliverer: Deliverer, path: Path) {
 
   var troubles: Troubles = Map()
   while not tasks.is_canceled() {
-    deliverer.office.check_is_at(path)
+    check_is_at(deliverer.office, path)
     troubles = pass(edit deliverer, troubles)
     tasks.limit_waits(retry_interval, () => wait_for_arrival(watcher, spool))
+  }
+}
+
+pub data Moved { name: Text }
+
+pub Moved is Shown {
+  fn text(self) -> LogLine { "{@name} was moved or replaced" }
+}
+
+// An open office goes wherever its folder does. This fails unless `path` still leads there.
+fn check_is_at(office: Office, path: Path) {
+  if not (io.stat(path) is some(named)
+      and office.top.stat() is some(opened)
+      and named.is_same_file(opened)) {
+    fail Moved { name: office.top.name }
   }
 }
 

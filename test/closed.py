@@ -113,3 +113,9 @@ for share, (shared, office), umask in itertools.product(WAYS, PLACES, [0o022, 0o
     (case / shared).mkdir(parents=True)
     share(case / shared)
     check_new_office(case / office, umask)
+
+# An office that's made right in a folder is 775 at most, even where the umask counts for nothing.
+pathlib.Path("open").mkdir()
+default_lets_all_write(pathlib.Path("open"))
+mailroom("open/office", 0o022, "rules", "rules.txt")
+assert pathlib.Path("open/office").stat().st_mode & 0o7777 == 0o775
