@@ -4,6 +4,14 @@ import io
 import system
 import tasks
 
+// A file that's just been closed can stay open a little longer, in a child that its writer forked
+// meanwhile.
+const max_wait_for_close = 2s
+const poll_interval = 20ms
+
+// How the names begin of the files that were open already when this program started.
+const inherited_names: List<Text> = ["/dev/stdin", "/dev/fd/", "/proc/"]
+
 // `closed_as` is how the file looked at a moment when it counted as closed.
 pub type ClosedFile { file: io.File, closed_as: io.Stat }
 
@@ -13,28 +21,49 @@ pub StillBeingWritten is Shown {
   fn text(self) -> LogLine { "{@name} is still open for writing" }
 }
 
-// A file that's just been closed can stay open a little longer, in a child that its writer forked
-// meanwhile. This gives that two seconds. Where Linux won't say whether the file is open, it counts
-// as closed once it's unchanged for `quiet_time`.
+// Where Linux won't say whether the file is open, it counts as closed once it's unchanged for
+// `quiet_time`.
 pub fn ClosedFile.open(path: Path, quiet_time: Duration) -> ClosedFile {
   file = file_details.open_regular_file(path)
-  name = own_name(path)
-  for _ in 0..100 {
+  closed_as = match own_name(path) {
+    some(name) => wait_until_closed(file, name) else wait_until_quiet(file, name, quiet_time)
+    none => wait_until_quiet(file, path, quiet_time)
+  }
+
+  ClosedFile { file, closed_as }
+}
+
+// Returns how the file looked when nobody had it open for writing, or none if Linux won't say.
+fn wait_until_closed(file: io.File, name: Path) -> io.Stat? {
+  var waited = 0s
+  while waited < max_wait_for_close {
     before = file.stat()
-
-    // The limits in package.stet don't let this be asked of a name such as /dev/fd/3.
-    is_open = io.is_open_for_writing(name) catch io.Error { reason: :denied, .. } { none }
-    if is_open is none and tasks.sleep(time_left(quiet_time, before)) is not :woke { break }
-
-    // That answer is about whichever file has the name now.
-    after = io.stat(name) else fail file.error(:changed)
-    if not after.is_same_file(before) { fail file.error(:changed) }
-    if is_open != true and after == before { return ClosedFile { file, closed_as: before } }
-    if is_open is none { fail file.error(:changed) }
-    if tasks.sleep(20ms) is not :woke { break }
+    is_open = try io.is_open_for_writing(name)
+    after = stat_by_name(file, name, before)
+    if not is_open and after == before { return before }
+    if tasks.sleep(poll_interval) is not :woke { break }
+    waited += poll_interval
   }
 
   fail StillBeingWritten { name: file.name }
+}
+
+// Returns how the file has looked for `quiet_time`, and fails if it changes before that's over.
+fn wait_until_quiet(file: io.File, name: Path, quiet_time: Duration) -> io.Stat {
+  before = file.stat()
+  if tasks.sleep(time_left(quiet_time, before)) is not :woke {
+    fail StillBeingWritten { name: file.name }
+  }
+
+  if stat_by_name(file, name, before) != before { fail file.error(:changed) }
+  before
+}
+
+// What Linux says of a name is about whichever file has it now, so this fails if that's another.
+fn stat_by_name(file: io.File, name: Path, opened_as: io.Stat) -> io.Stat {
+  named = io.stat(name) else fail file.error(:changed)
+  if not named.is_same_file(opened_as) { fail file.error(:changed) }
+  named
 }
 
 // A file that's dated in the future may have changed just now, but no later than that.
@@ -68,16 +97,15 @@ fn ClosedFile.check_unchanged(self) {
   if @file.stat() != @closed_as { fail @file.error(:changed) }
 }
 
-// Asking whether a link is open for writing says nothing of the file that it leads to.
-fn own_name(path: Path) -> Path {
-  // The limits in package.stet allow the target of a link on the command line, except for these.
-  is_inherited =
-    ["/dev/stdin", "/dev/fd/", "/proc/"].any(start => path.display().starts_with(start))
-  is_link = file_details.metadata(path, false)?.kind is some(:link)
-  if is_inherited or not is_link { return path }
+// Returns the name by which to ask whether a file is open, since asking that of a link says nothing
+// of its target. An inherited file, such as /dev/fd/3, has none: the limits in package.stet allow
+// the target of any other link on the command line, but not of that.
+fn own_name(path: Path) -> Path? {
+  if file_details.metadata(path, false)?.kind is not some(:link) { return path }
+  if inherited_names.any(start => path.display().starts_with(start)) { return none }
 
-  // The link may lead to one of those.
+  // The link may lead to an inherited file in its turn.
   target = system.any_path(io.real_path(path))
-  _ = io.stat(target) catch io.Error { reason: :denied, .. } { return path }
+  _ = io.stat(target) catch io.Error { reason: :denied, .. } { return none }
   target
 }
