@@ -1,5 +1,6 @@
 // Delivery under crashes, power cuts, a failing disk and races. In each test the recipients take
 // their mail away, and the rules change, before the delivery is finished.
+import io
 import sim
 import tasks
 import server/scenarios { main_host, power_loss, read_file, write_file }

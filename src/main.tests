@@ -1,12 +1,13 @@
 // These tests run the real main on a simulated machine.
 import file_details
+import io
 import server/scenarios {
   CommandResult, check_all_or_nothing, check_concurrent, main_host, move_clock, power_loss,
   read_file, run_command, start_command, wait, write_file,
 }
 import ./scene {
-  DeskFault, bill, block_anns_desk, company, current_version, holders, install, mailroom, make_desk,
-  names_in, post_bill, refusal, succeed, today, unlink, with_office,
+  DeskFault, bill, block_desk, company, current_version, holders, install, mailroom, names_in,
+  post_bill, refusal, succeed, today, unblock_desk, unlink, with_failing_call, with_office,
 }
 
 test "route shows the way to each desk, today or on another day" with scenarios {
@@ -207,9 +208,9 @@ test "someone's own file never counts as their copy, however alike they are" wit
 test "a copy that a power cut left under both of its names counts once" with scenarios {
   with_office(() => {
     id = post_bill("ann")
-    write_file("office/desks/ann", "not a folder")
+    block_desk("ann")
     expect mailroom("deliver").exit_code == 1
-    unlink("office/desks/ann")
+    unblock_desk("ann")
 
     main_host().run_function(() => {
       top = io.Folder.open_to_edit("office")
@@ -344,12 +345,12 @@ test "a watching deliverer takes each letter at once, by the rules of that momen
 test "a watching deliverer reports a blocked desk once, and keeps trying it" with scenarios {
   with_office(() => {
     id = post_bill("ann")
-    write_file("office/desks/ann", "not a folder")
+    block_desk("ann")
     deliverer = start_command("office deliver --watch")
     wait(1m)
     expect deliverer.stderr().lines().size == 1 and names_in("spool") == [id]
 
-    unlink("office/desks/ann")
+    unblock_desk("ann")
     wait(6s)
     expect holders() == "ann" and deliverer.stdout() == "{id} delivered to 1 desk\n"
     deliverer.signal(:kill)
@@ -359,7 +360,7 @@ test "a watching deliverer reports a blocked desk once, and keeps trying it" wit
 test "a desk that isn't writable is named as the trouble" with scenarios {
   with_office(() => {
     id = post_bill("ann")
-    make_desk("ann", 0o550)
+    block_desk("ann", :read_only)
     expect mailroom("deliver")
       == refusal("{id} stays in the spool: \"office/desks/ann/{id}-bill.pdf\": access is denied")
   })
@@ -368,7 +369,7 @@ test "a desk that isn't writable is named as the trouble" with scenarios {
 test "whatever is wrong with a desk, the message points there, and its copy waits" with scenarios {
   with_office(() => {
     id = post_bill("sales")
-    block_anns_desk(each(DeskFault.all), id)
+    block_desk("ann", each(DeskFault.all))
 
     result = mailroom("deliver")
     expect result.exit_code == 1 and result.stderr.lines().size == 1
@@ -389,7 +390,7 @@ fn hold_letter(id: Str) {
 test "a trouble isn't reported again because another deliverer tried the letter" with scenarios {
   with_office(() => {
     id = post_bill("ann")
-    write_file("office/desks/ann", "not a folder")
+    block_desk("ann")
     deliverer = start_command("office deliver --watch")
     wait(1s)
     hold_letter(id)
@@ -405,7 +406,7 @@ type Happenings = List<Happening> where it.size <= 8
 test "a watcher reports each trouble once, whatever goes on" (happenings: Happenings)
     with scenarios {
   with_office(() => {
-    write_file("office/desks/ann", "not a folder")
+    block_desk("ann")
     var held_up: List<Text> = [post_bill("ann")]
     deliverer = start_command("office deliver --watch")
     for at, happening in happenings {
@@ -441,7 +442,7 @@ const treasurer_loop = "dead end: treasurer > carl: loop with no real recipient,
 test "a blocked desk doesn't hide a loop" with scenarios {
   with_office(() => {
     install(treasurer_on_a_loop)
-    write_file("office/desks/eve", "not a folder")
+    block_desk("eve")
     id = post_bill("eve treasurer")
     for _ in 0..2 {
       expect mailroom("deliver") == CommandResult {
@@ -453,7 +454,7 @@ test "a blocked desk doesn't hide a loop" with scenarios {
     }
 
     expect not names_in("spool/{id}").has("receipt.txt")
-    unlink("office/desks/eve")
+    unblock_desk("eve")
     expect succeed("deliver")
       == "{id} delivered to 1 desk, and returned to the mailroom\n{id} {treasurer_loop}\n"
   })
@@ -469,7 +470,7 @@ test "whatever is wrong with a desk, each run prints its letter's dead ends once
   with_office(() => {
     addresses = "sales {each("bob", "carl")} {each("bob", "treasurer")} {each("bob", "zed")}"
     id = post_bill(addresses)
-    block_anns_desk(each(DeskFault.all), id)
+    block_desk("ann", each(DeskFault.all))
     expected = dead_end_lines(id, addresses)
 
     watcher = start_command("office deliver --watch")
@@ -484,19 +485,12 @@ test "whatever is wrong with a desk, each run prints its letter's dead ends once
   })
 }
 
-const max_disk_calls = 400
-
 test "whichever call to the disk fails once a copy is out, the dead ends are printed"
     with scenarios {
   with_office(() => {
     id = post_bill("ann carl")
     expected = dead_end_lines(id, "ann carl")
-    calls_that_work = each(0..=max_disk_calls)
-    main_host().edit_disk(disk => { disk.failing_calls = [calls_that_work] })
-    result = mailroom("deliver")
-    unused = main_host().edit_disk(disk => replace(edit disk.failing_calls, []))
-
-    if calls_that_work == max_disk_calls { expect not unused.is_empty() }  // So none was left out.
+    result = with_failing_call("deliver", max_calls: 400)
     if result.exit_code == 0 {
       expect result.stdout == "{id} delivered to 1 desk, and returned to the mailroom\n{expected}"
     } else if holders() == "ann" {
@@ -508,14 +502,14 @@ test "whichever call to the disk fails once a copy is out, the dead ends are pri
 test "a watcher prints a letter's dead ends for each trip that's held up, and at its end"
     with scenarios {
   with_office(() => {
-    for person in ["ann", "bob"] { write_file("office/desks/{person}", "not a folder") }
+    for person in ["ann", "bob"] { block_desk(person) }
     id = post_bill("ann carl")
     dead_end = dead_end_lines(id, "carl")
     watcher = start_command("office deliver --watch")
     wait(1s)
 
     // The first trip ends and the second begins between two of the watcher's passes.
-    unlink("office/desks/ann")
+    unblock_desk("ann")
     _ = succeed("deliver")
     _ = succeed("resend {id} bob carl")
     wait(1m)
@@ -528,7 +522,7 @@ test "a watcher prints a letter's dead ends for each trip that's held up, and at
     wait(6s)
     expect watcher.stderr().contains("letter.json") and watcher.stdout() == dead_end.repeat(2)
 
-    unlink("office/desks/bob")
+    unblock_desk("bob")
     wait(6s)
     summary = "{id} delivered to 1 desk, and returned to the mailroom\n"
     expect watcher.stdout() == dead_end.repeat(2) + summary + dead_end
@@ -539,7 +533,7 @@ test "a watcher prints a letter's dead ends for each trip that's held up, and at
 test "a resend that reaches nobody new keeps the scan, which can be posted anew" with scenarios {
   with_office(() => {
     install(treasurer_on_a_loop)
-    write_file("office/desks/eve", "not a folder")
+    block_desk("eve")
     id = post_bill("sales treasurer")
     expect succeed("deliver")
       == "{id} delivered to 2 desks, and returned to the mailroom\n{id} {treasurer_loop}\n"

@@ -1,10 +1,13 @@
 // What the office's two locks are for. In each test one command stalls at any point, while others
 // move its letter from tray to tray.
 import file_details
+import io
 import tasks
-import server/scenarios { main_host, power_loss, read_file, run_command, write_file }
+import unix
+import server/scenarios { main_host, power_loss, read_file, run_command }
 import ./scene {
-  holders, mailroom, names_in, post_bill, refusal, stall, succeed, unlink, with_office,
+  block_desk, holders, mailroom, names_in, post_bill, refusal, stall, succeed, unblock_desk, unlink,
+  with_office,
 }
 
 test "a stalled deliverer doesn't mistake a new letter for the one that it opened" with scenarios {
@@ -43,7 +46,7 @@ test "a stalled resend leaves a letter alone once another has sent it on" with s
     _ = succeed("deliver")
 
     // This holds the next trip up halfway. Readdressing it then would count Bob as served.
-    write_file("office/desks/bob", "not a folder")
+    block_desk("bob")
     (first, second) = stall("resend {id} export", () => {
       resent = mailroom("resend {id} export")
       _ = mailroom("deliver")
@@ -56,7 +59,7 @@ test "a stalled resend leaves a letter alone once another has sent it on" with s
       expect loser.stderr.ends_with("there's no letter {id} in returned/\n")
     }
 
-    unlink("office/desks/bob")
+    unblock_desk("bob")
     expect succeed("deliver") == "{id} delivered to 2 desks\n" and holders() == "ann bob"
   })
 }
@@ -128,14 +131,14 @@ fn modes_under(umask: Int) -> List<(Text, Int)> {
     top = io.Folder.open_to_read("office")
     below = top.walk("", _ => true).filter(entry => entry.stat.kind is :folder)
     paths = ["office"] + below.map(entry => "office/{entry.name}")
-    paths.map(path => (copy path, mode_of(path)))
+    paths.map(path => (copy path, metadata_of(path).mode))
   })
 }
 
-fn mode_of(path: Str) -> Int {
+fn metadata_of(path: Str) -> unix.Metadata {
   found =
     main_host().run_function(() => file_details.metadata_in(io.Folder.open_to_read("."), path))
-  found?.mode else panic("it's there")
+  found else panic("it's there")
 }
 
 test "with no umask, other users can reach their desks, but can't make or swap one" with scenarios {
@@ -168,7 +171,7 @@ test "with no umask, other users can't swap the folders that are made above an o
   with_office(() => {
     main_host().edit_disk(disk => { disk.default_umask = 0 })
     expect run_command("a/b/office rules company").exit_code == 0
-    expect ["a", "a/b", "a/b/office"].map(path => mode_of(path)) == [0o775, 0o775, 0o775]
+    expect ["a", "a/b", "a/b/office"].map(path => metadata_of(path).mode) == [0o775, 0o775, 0o775]
   })
 }
 
@@ -191,7 +194,8 @@ test "under any umask, new folders down to an office are 775 at most, and old on
     for at, path in folders {
       // The office itself becomes sticky, or anyone could swap its desks.
       kept = if at == folders.size - 1 { 0o1777 } else { 0o777 }
-      expect (path, mode_of(path)) == (path, if at < existing { kept } else { 0o775 & ~umask })
+      expect (path, metadata_of(path).mode)
+        == (path, if at < existing { kept } else { 0o775 & ~umask })
     }
   })
 }
@@ -210,12 +214,6 @@ fn share_with_staff(path: Str) {
   })
 }
 
-fn group_of(path: Str) -> Int {
-  found =
-    main_host().run_function(() => file_details.metadata_in(io.Folder.open_to_read("."), path))
-  found?.group else panic("it's there")
-}
-
 test "whatever fails, a new office has no rules until it's closed to other groups" with scenarios {
   set_time_limit(120s)
   with_office(() => {
@@ -226,7 +224,9 @@ test "whatever fails, a new office has no rules until it's closed to other group
     }
 
     power_loss()
-    for name in inner_folders { expect (name, group_of("srv/office/{name}")) == (name, 0) }
+    for name in inner_folders {
+      expect (name, metadata_of("srv/office/{name}").group) == (name, 0)
+    }
   })
 }
 
@@ -263,7 +263,7 @@ test "an office that has rules stays as it is" with scenarios {
     for path in paths { share_with_staff(path) }
     _ = succeed("rules company")
     for path in paths {
-      expect (path, mode_of(path), group_of(path)) == (path, 0o2775, staff)
+      expect (path, metadata_of(path).mode, metadata_of(path).group) == (path, 0o2775, staff)
     }
   })
 }

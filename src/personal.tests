@@ -5,8 +5,8 @@ import server/scenarios {
   CommandResult, main_host, power_loss, read_file, start_command, wait, write_file,
 }
 import ./scene {
-  bill, current_version, holders, install, mailroom, names_in, overlap, post_bill, posted_before,
-  refusal, stall, succeed, today, with_office,
+  bill, block_desk, current_version, holders, install, mailroom, names_in, overlap, post_bill,
+  posted_before, refusal, stall, succeed, today, with_office,
 }
 
 // Dora covers for Carl, who'll be back, and Eve for Fred, who won't.
@@ -139,7 +139,7 @@ type Stage = held_up | delivered | returned | resent
 fn letter_at(stage: Stage, mark: Str) -> (Text, Str, Str) {
   addresses = if stage is :delivered { "ann treasurer" } else { "ann treasurer nobody" }
   id = post_bill("{addresses} {mark}")
-  if stage is :held_up { write_file("office/desks/ann", "not a folder") }
+  if stage is :held_up { block_desk("ann") }
   _ = mailroom("deliver")
   if stage is :resent { _ = succeed("resend {id}") }
   (id, addresses, if stage is :held_up | :resent { "spool" } else { stage.name })

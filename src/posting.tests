@@ -1,8 +1,12 @@
 // Posting, while the scanner misbehaves or the machine fails.
+import file_details
+import io
 import system
 import tasks
 import server/scenarios { main_host, power_loss, read_file, start_command, wait, write_file }
-import ./scene { bill, mailroom, names_in, post_bill, refusal, stall, succeed, with_office }
+import ./scene {
+  bill, mailroom, names_in, post_bill, refusal, stall, succeed, with_failing_call, with_office,
+}
 
 test "a scan that changes as it's copied is refused, and is never posted torn" with scenarios {
   with_office(() => {
@@ -150,19 +154,12 @@ test "a scan that's too large for the disk doesn't hold up the letters that wait
   })
 }
 
-const max_disk_calls = 150
-
 test "whichever call to the disk fails, a post leaves no draft behind" with scenarios {
   with_office(() => {
     is_repeat = each(false, true)
     if is_repeat { _ = post_bill("ann") }
 
-    calls_that_work = each(0..=max_disk_calls)
-    main_host().edit_disk(disk => { disk.failing_calls = [calls_that_work] })
-    _ = mailroom("post bill.pdf ann")
-    unused = main_host().edit_disk(disk => replace(edit disk.failing_calls, []))
-
-    if calls_that_work == max_disk_calls { expect not unused.is_empty() }  // So none was left out.
+    _ = with_failing_call("post bill.pdf ann", max_calls: 150)
     expect names_in("drafts").is_empty()
   })
 }

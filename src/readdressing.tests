@@ -6,8 +6,8 @@ import server/scenarios {
   CommandResult, main_host, move_clock, power_loss, read_file, start_command, wait, write_file,
 }
 import ./scene {
-  DeskFault, bill, block_anns_desk, current_version, holders, install, mailroom, names_in, overlap,
-  post_bill, posted_before, refusal, stall, succeed, today, unlink, with_office,
+  DeskFault, bill, block_desk, current_version, holders, install, mailroom, names_in, overlap,
+  post_bill, posted_before, refusal, stall, succeed, today, unblock_desk, unlink, with_office,
 }
 
 // Dora covers for Carl, who'll be back.
@@ -158,7 +158,7 @@ test "a corrected letter is personal by its mark or its new addresses, and not b
 test "a letter that has reached a desk is refused, and goes on by its plan" with scenarios {
   with_cover(() => {
     id = post_bill("sales")
-    write_file("office/desks/bob", "not a folder")
+    block_desk("bob")
     expect mailroom("deliver").exit_code == 1
     unlink("office/desks/ann/{id}-bill.pdf")
 
@@ -166,7 +166,7 @@ test "a letter that has reached a desk is refused, and goes on by its plan" with
     expect mailroom("readdress {id} ann treasurer") == under_way(id)
     expect record_in("spool", id) == record
 
-    unlink("office/desks/bob")
+    unblock_desk("bob")
     expect succeed("deliver") == "{id} delivered to 2 desks\n" and holders() == "bob"
   })
 }
@@ -174,9 +174,9 @@ test "a letter that has reached a desk is refused, and goes on by its plan" with
 // Posts the bill, and has Ann's desk hold it up under a saved plan. The desk is then mended.
 fn held_up_by_ann(addresses: Str) -> Text {
   id = post_bill(addresses)
-  block_anns_desk(:file, id)
+  block_desk("ann")
   expect mailroom("deliver").exit_code == 1
-  unlink("office/desks/ann")
+  unblock_desk("ann")
   id
 }
 
@@ -184,7 +184,7 @@ test "a held-up letter that has reached nobody is routed afresh, by the next rul
     with scenarios {
   with_cover(() => {
     id = post_bill("ann nobody")
-    block_anns_desk(each(DeskFault.all), id)
+    block_desk("ann", each(DeskFault.all))
     expect mailroom("deliver").exit_code == 1
     expect mailroom("readdress {id} treasurer") == corrected(id, "treasurer")
 
@@ -216,7 +216,7 @@ test "someone who was still waiting gets their copy by the new addresses" with s
 test "a watcher takes a held-up letter once it's corrected" with scenarios {
   with_cover(() => {
     id = post_bill("ann")
-    block_anns_desk(:file, id)
+    block_desk("ann")
     watcher = start_command("office deliver --watch")
     wait(1s)
     _ = succeed("readdress {id} bob")
@@ -349,10 +349,10 @@ test "a correction that waits for a deliverer sees the copies that went out mean
     with scenarios {
   with_cover(() => {
     id = post_bill("sales")
-    block_anns_desk(:file, id)
+    block_desk("ann")
     (result, _) = overlap("readdress {id} bob treasurer", "deliver")
 
-    unlink("office/desks/ann")
+    unblock_desk("ann")
     _ = succeed("deliver")
     expect (result, holders())
       == if result.exit_code == 0 {
@@ -502,9 +502,9 @@ fn waiting_for_ann(waiting: Waiting) -> Text {
   _ = succeed("deliver")
   _ = succeed("resend {id} ann")
   if waiting is :resent_and_held_up {
-    block_anns_desk(:file, id)
+    block_desk("ann")
     expect mailroom("deliver").exit_code == 1
-    unlink("office/desks/ann")
+    unblock_desk("ann")
   }
 
   id
@@ -522,7 +522,7 @@ test "a readdress --personal that's refused marks nothing" with scenarios {
   with_cover(() => {
     returned = post_bill("nobody")
     id = post_bill("sales")
-    block_anns_desk(:file, id)
+    block_desk("ann")
     expect mailroom("deliver").exit_code == 1
     records = (record_in("returned", returned), record_in("spool", id))
 
@@ -601,7 +601,7 @@ test "readdress --personal marks a letter with several addresses, which then can
         """,
     )
 
-    write_file("office/desks/bob", "not a folder")
+    block_desk("bob")
     expect succeed("rules rules.txt") == "rules ecad36c2036a18c6 are in force\n"
     expect mailroom("rules typo.txt") == refusal(`line 2: "anne" isn't defined`)
     expect succeed("route treasurer sales --on 2027-01-09")
@@ -619,7 +619,7 @@ test "readdress --personal marks a letter with several addresses, which then can
     expect mailroom("readdress {id} dora") == under_way(id)
     expect mailroom("resend {id} dora") == refusal("there's no letter {id} in returned/")
 
-    unlink("office/desks/bob")  // `holders` can't look into a desk that's a file.
+    unblock_desk("bob")  // `holders` can't look into a desk that's a file.
     expect holders() == "ann carl"
   })
 }

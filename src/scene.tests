@@ -55,6 +55,18 @@ pub fn stall<T>(arguments: Str, meanwhile: concurrent fn() -> T) -> (CommandResu
   (result, interlude)
 }
 
+// Runs a command while one of its calls to the disk fails, each in turn. It has to make fewer than
+// `max_calls`.
+pub fn with_failing_call(arguments: Str, max_calls: Size) -> CommandResult {
+  calls_that_work = each(0..=max_calls)
+  main_host().edit_disk(disk => { disk.failing_calls = [calls_that_work] })
+  result = mailroom(arguments)
+  unused = main_host().edit_disk(disk => replace(edit disk.failing_calls, []))
+
+  if calls_that_work == max_calls { expect not unused.is_empty() }  // So none was left out.
+  result
+}
+
 // Stet's locks log a line when they've waited for long, as they do behind a stalled command.
 fn without_lock_note(result: CommandResult) -> CommandResult {
   lines = result.stderr.lines().filter(line => not line.starts_with("waiting for the lock on "))
@@ -115,7 +127,7 @@ pub fn unlink(path: Str) {
   main_host().run_function(() => io.Folder.open_to_edit(".").remove(path))
 }
 
-pub fn make_desk(person: Str, mode: Int) {
+fn make_desk(person: Str, mode: Int) {
   main_host().run_function(() => {
     io.make_folders("office/desks/{person}")
     file_details.chmod("office/desks/{person}", mode)
@@ -124,14 +136,20 @@ pub fn make_desk(person: Str, mode: Int) {
 
 pub type DeskFault = read_only | closed | file | link | name_taken
 
-pub fn block_anns_desk(fault: DeskFault, id: Str) {
+// Has a desk refuse the bills that are in the spool. A link leads to Bob's desk.
+pub fn block_desk(person: Str, fault: DeskFault = :file) {
+  desk = "office/desks/{person}"
   match fault {
-    :read_only => make_desk("ann", 0o550)
-    :closed => make_desk("ann", 0o000)
-    :file => write_file("office/desks/ann", "not a folder")
-    :link => main_host().run_function(() => file_details.make_symlink("bob", "office/desks/ann"))
-    :name_taken => write_file("office/desks/ann/{id}-bill.pdf", "Ann's own file")
+    :read_only => make_desk(person, 0o550)
+    :closed => make_desk(person, 0o000)
+    :file => write_file(desk, "not a folder")
+    :link =>
+      main_host().run_function(() => file_details.make_symlink("bob", "office/desks/{person}"))
+    :name_taken => for id in names_in("spool") { write_file("{desk}/{id}-bill.pdf", "Their own") }
   }
 }
+
+// Mends a desk that's blocked by a file.
+pub fn unblock_desk(person: Str) { unlink("office/desks/{person}") }
 
 pub fn today() -> Date { main_host().run_function(() => calendar.today()) }
