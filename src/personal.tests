@@ -5,30 +5,15 @@ import server/scenarios {
   CommandResult, main_host, power_loss, read_file, start_command, wait, write_file,
 }
 import ./scene {
-  bill, block_desk, current_version, holders, install, mailroom, names_in, overlap, post_bill,
-  posted_before, refusal, stall, succeed, today, with_office,
-}
-
-// Dora covers for Carl, who'll be back, and Eve for Fred, who won't.
-const absences = """
-  person ann carl dora eve fred
-  role treasurer: carl
-  forward carl 2000-01-01..2999-01-17: dora
-  forward fred 2000-01-01..: eve
-  """
-
-fn with_absences(scene: fn()) {
-  with_office(() => {
-    install(absences)
-    scene()
-  })
+  Stage, bill, bill_at, cover, current_version, holders, install, mailroom, names_in, overlap,
+  post_bill, posted_before, refusal, stall, succeed, today, with_cover, with_office,
 }
 
 test "the rules that route a letter say whether it's confidential, not those at its post"
     with scenarios {
-  with_absences(() => {
-    listed = "{absences}\nconfidential treasurer"
-    (at_post, at_delivery, holder) = each((absences, listed, "carl"), (listed, absences, "dora"))
+  with_cover(() => {
+    listed = "{cover}\nconfidential treasurer"
+    (at_post, at_delivery, holder) = each((cover, listed, "carl"), (listed, cover, "dora"))
     install(at_post)
     id = post_bill("treasurer")
     install(at_delivery)
@@ -37,8 +22,8 @@ test "the rules that route a letter say whether it's confidential, not those at 
 }
 
 test "a personal letter for someone who isn't coming back returns, with its scan" with scenarios {
-  with_absences(() => {
-    install("{absences}\nconfidential ann")
+  with_cover(() => {
+    install("{cover}\nconfidential ann")
     id = post_bill("ann fred")
     expect succeed("deliver") == """
       {id} delivered to 1 desk, and returned to the mailroom
@@ -54,13 +39,13 @@ type MadePersonal = by_post | by_rules | by_resend
 
 test "a letter stays personal on every later trip, whatever its addresses and the rules"
     with scenarios {
-  with_absences(() => {
+  with_cover(() => {
     made_by = each(MadePersonal.all)
-    if made_by is :by_rules { install("{absences}\nconfidential ann") }
+    if made_by is :by_rules { install("{cover}\nconfidential ann") }
     id = post_bill(if made_by is :by_post { "ann nobody --personal" } else { "ann nobody" })
     _ = succeed("deliver")
 
-    install(absences)
+    install(cover)
     first = if made_by is :by_resend { "fred --personal" } else { "fred" }
     for arguments in [first, "", "treasurer ann"] {
       _ = succeed("resend {id} {arguments}")
@@ -72,7 +57,7 @@ test "a letter stays personal on every later trip, whatever its addresses and th
 }
 
 test "the receipt shows which trips were personal, and when each person is back" with scenarios {
-  with_absences(() => {
+  with_cover(() => {
     id = post_bill("ann treasurer nobody")
     _ = succeed("deliver")
     expect succeed("resend {id} --personal ann treasurer fred") == "{id} is back in the spool\n"
@@ -100,7 +85,7 @@ test "the receipt shows which trips were personal, and when each person is back"
 }
 
 test "an ordinary letter's record is what it was before there were personal ones" with scenarios {
-  with_absences(() => {
+  with_cover(() => {
     id = post_bill("carl")
     write_file(
       "office/spool/{id}/letter.json",
@@ -120,7 +105,7 @@ test "an ordinary letter's record is what it was before there were personal ones
 fn too_late() -> CommandResult { refusal("it has already gone out as an ordinary letter") }
 
 test "a letter that's waiting is personal if any of its posts said so" with scenarios {
-  with_absences(() => {
+  with_cover(() => {
     marks = List.filled_by(3, _ => each("", "--personal"))
     id = post_bill("treasurer {marks[0]}")
     for mark in marks[1..] {
@@ -132,40 +117,37 @@ test "a letter that's waiting is personal if any of its posts said so" with scen
   })
 }
 
-type Stage = held_up | delivered | returned | resent
+const with_dead_end = "ann treasurer nobody"
 
-// Posts the bill to the treasurer, and takes it that far. Returns its id, its addresses and its
-// tray.
-fn letter_at(stage: Stage, mark: Str) -> (Text, Str, Str) {
-  addresses = if stage is :delivered { "ann treasurer" } else { "ann treasurer nobody" }
-  id = post_bill("{addresses} {mark}")
-  if stage is :held_up { block_desk("ann") }
-  _ = mailroom("deliver")
-  if stage is :resent { _ = succeed("resend {id}") }
-  (id, addresses, if stage is :held_up | :resent { "spool" } else { stage.name })
+// Returns each stage at which a letter has been routed, with addresses that take it there.
+fn each_routed_stage() -> (Stage, Str) {
+  stage: Stage = each(:held_up, :delivered, :returned, :resent)
+  (stage, if stage is :delivered { "ann treasurer" } else { with_dead_end })
 }
 
 test "once a letter is routed, post --personal changes nothing, and succeeds just if it's personal"
     with scenarios {
-  with_absences(() => {
+  with_cover(() => {
     (mark, line) = each(("", ""), ("--personal", ""), ("", "confidential ann"))
-    install("{absences}\n{line}")
-    (id, addresses, tray) = letter_at(each(Stage.all), mark)
-    record = read_file("office/{tray}/{id}/letter.json") else panic("there's no record")
+    install("{cover}\n{line}")
+    (stage, addresses) = each_routed_stage()
+    id = bill_at(stage, "{addresses} {mark}")
+    record = read_file("office/{stage.tray}/{id}/letter.json") else panic("there's no record")
 
     // These rules haven't routed it, so they don't count.
-    install("{absences}\nconfidential treasurer")
+    install("{cover}\nconfidential treasurer")
     expect mailroom("post bill.pdf {addresses} --personal")
-      == if mark == "" and line == "" { too_late() } else { posted_before(id, tray) }
-    expect read_file("office/{tray}/{id}/letter.json") == record and names_in("drafts").is_empty()
+      == if mark == "" and line == "" { too_late() } else { posted_before(id, stage.tray) }
+    expect read_file("office/{stage.tray}/{id}/letter.json") == record
+      and names_in("drafts").is_empty()
   })
 }
 
 test "a letter that a resend made personal can be posted again as personal" with scenarios {
-  with_absences(() => {
-    (id, addresses, _) = letter_at(:returned, "")
+  with_cover(() => {
+    id = bill_at(:returned, with_dead_end)
     _ = succeed("resend {id} --personal")
-    expect mailroom("post bill.pdf {addresses} --personal") == posted_before(id, "spool")
+    expect mailroom("post bill.pdf {with_dead_end} --personal") == posted_before(id, "spool")
   })
 }
 
@@ -218,7 +200,7 @@ const mark_the_bill = "post bill.pdf treasurer --personal"
 
 test "however a late mark and a deliverer overlap, post's answer says who gets the letter"
     with scenarios {
-  with_absences(() => {
+  with_cover(() => {
     id = post_bill("treasurer")
     (marked, delivered) = overlap(mark_the_bill, "deliver")
     expect (delivered.exit_code, delivered.stderr) == (0, "")
@@ -235,10 +217,10 @@ test "however a late mark and a deliverer overlap, post's answer says who gets t
 
 test "however a repeated post and a resend overlap, neither hangs, and no mark is lost"
     with scenarios {
-  with_absences(() => {
+  with_cover(() => {
     mark = each("", "--personal")
-    (id, addresses, _) = letter_at(:returned, mark)
-    (marked, resent) = overlap("post bill.pdf {addresses} --personal", "resend {id} fred")
+    id = bill_at(:returned, "{with_dead_end} {mark}")
+    (marked, resent) = overlap("post bill.pdf {with_dead_end} --personal", "resend {id} fred")
     expect resent == CommandResult { stdout: "{id} is back in the spool\n" }
     if mark == "" {
       expect marked == too_late()
@@ -255,7 +237,7 @@ test "however a repeated post and a resend overlap, neither hangs, and no mark i
 
 test "a stalled mark undoes nothing, though its letter goes out, returns and is resent"
     with scenarios {
-  with_absences(() => {
+  with_cover(() => {
     id = post_bill("treasurer nobody")
     (marked, _) = stall("post bill.pdf treasurer nobody --personal", () => {
       _ = succeed("deliver")
@@ -274,8 +256,8 @@ test "a stalled mark undoes nothing, though its letter goes out, returns and is 
 }
 
 test "a mark that waits for a deliverer holds up no other post or resend" with scenarios {
-  with_absences(() => {
-    (returned, _, _) = letter_at(:returned, "")
+  with_cover(() => {
+    returned = bill_at(:returned, with_dead_end)
     id = post_bill("treasurer")
     poster = main_host().run_function(() => {
       _held = io.lock("office/spool/{id}/")
@@ -292,11 +274,12 @@ test "a mark that waits for a deliverer holds up no other post or resend" with s
 }
 
 test "post --personal doesn't wait for whoever holds a letter that's been routed" with scenarios {
-  with_absences(() => {
+  with_cover(() => {
     mark = each("", "--personal")
-    (id, addresses, tray) = letter_at(each(Stage.all), mark)
+    (stage, addresses) = each_routed_stage()
+    id = bill_at(stage, "{addresses} {mark}")
     main_host().run_function(() => {
-      _held = io.lock("office/{tray}/{id}/")
+      _held = io.lock("office/{stage.tray}/{id}/")
       poster = start_command("office post bill.pdf {addresses} --personal")
       expect poster.wait_for_exit(1s) == if mark == "" { 1 } else { 0 }
     })
@@ -306,15 +289,15 @@ test "post --personal doesn't wait for whoever holds a letter that's been routed
 test "a mark that succeeds outlasts a power cut, however the command before it ended"
     with scenarios {
   set_time_limit(120s)
-  with_absences(() => {
+  with_cover(() => {
     _ = post_bill("treasurer")
-    install("{absences}\nconfidential treasurer")
+    install("{cover}\nconfidential treasurer")
     earlier = each(mark_the_bill, "deliver")
     _ = simulate(() => mailroom(earlier))
     expect mailroom(mark_the_bill).exit_code == 0
 
     power_loss()
-    install(absences)
+    install(cover)
     _ = succeed("deliver")
     expect holders() == "carl"
   })
@@ -322,7 +305,7 @@ test "a mark that succeeds outlasts a power cut, however the command before it e
 
 test "marks race plain posts, deliverers and a resend, while anything fails" with scenarios {
   set_time_limit(120s)
-  with_absences(() => {
+  with_cover(() => {
     id = post_bill("treasurer fred")
     post = "post bill.pdf treasurer fred"
     commands = ["{post} --personal", "deliver", post, "resend {id}", "{post} --personal", "deliver"]

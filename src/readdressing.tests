@@ -6,23 +6,9 @@ import server/scenarios {
   CommandResult, main_host, move_clock, power_loss, read_file, start_command, wait, write_file,
 }
 import ./scene {
-  DeskFault, bill, block_desk, current_version, holders, install, mailroom, names_in, overlap,
-  post_bill, posted_before, refusal, stall, succeed, today, unblock_desk, unlink, with_office,
-}
-
-// Dora covers for Carl, who'll be back.
-const cover = """
-  person ann bob carl dora
-  department sales: ann bob
-  role treasurer: carl
-  forward carl 2000-01-01..2999-01-17: dora
-  """
-
-fn with_cover(scene: fn()) {
-  with_office(() => {
-    install(cover)
-    scene()
-  })
+  DeskFault, Stage, bill, bill_at, block_desk, cover, current_version, holders, install, mailroom,
+  names_in, overlap, post_bill, posted_before, refusal, stall, succeed, today, unblock_desk, unlink,
+  with_cover, with_office,
 }
 
 fn corrected(id: Str, addresses: Str) -> CommandResult {
@@ -171,15 +157,6 @@ test "a letter that has reached a desk is refused, and goes on by its plan" with
   })
 }
 
-// Posts the bill, and has Ann's desk hold it up under a saved plan. The desk is then mended.
-fn held_up_by_ann(addresses: Str) -> Text {
-  id = post_bill(addresses)
-  block_desk("ann")
-  expect mailroom("deliver").exit_code == 1
-  unblock_desk("ann")
-  id
-}
-
 test "a held-up letter that has reached nobody is routed afresh, by the next rules and day"
     with scenarios {
   with_cover(() => {
@@ -207,7 +184,7 @@ test "a held-up letter that has reached nobody is routed afresh, by the next rul
 
 test "someone who was still waiting gets their copy by the new addresses" with scenarios {
   with_cover(() => {
-    id = held_up_by_ann("ann")
+    id = bill_at(:held_up, "ann")
     _ = succeed("readdress {id} sales")
     expect succeed("deliver") == "{id} delivered to 2 desks\n" and holders() == "ann bob"
   })
@@ -229,7 +206,7 @@ test "a watcher takes a held-up letter once it's corrected" with scenarios {
 test "a letter stays personal when the plan that made it so is dropped" with scenarios {
   with_cover(() => {
     install("{cover}\nconfidential ann")
-    id = held_up_by_ann("ann")
+    id = bill_at(:held_up, "ann")
     for addresses in ["bob", "treasurer"] { _ = succeed("readdress {id} {addresses}") }
 
     install(cover)
@@ -239,7 +216,7 @@ test "a letter stays personal when the plan that made it so is dropped" with sce
 
 test "a letter whose ordinary plan was dropped can still be marked as personal" with scenarios {
   with_cover(() => {
-    id = held_up_by_ann("ann")
+    id = bill_at(:held_up, "ann")
     _ = succeed("readdress {id} treasurer")
     expect mailroom("post bill.pdf ann --personal")
       == posted_before(id, "spool", now_to: "treasurer")
@@ -249,7 +226,7 @@ test "a letter whose ordinary plan was dropped can still be marked as personal" 
 
 test "a copy that a power cut left under both of its names has gone out" with scenarios {
   with_cover(() => {
-    id = held_up_by_ann("ann")
+    id = bill_at(:held_up, "ann")
     main_host().run_function(() => {
       top = io.Folder.open_to_edit("office")
       top.make_folders("desks/ann")
@@ -282,7 +259,7 @@ test "whatever fails in a correction and the next delivery, the letter goes whol
     with scenarios {
   set_time_limit(120s)
   with_cover(() => {
-    id = held_up_by_ann("ann")
+    id = bill_at(:held_up, "ann")
     result = simulate(() => {
       first = mailroom("readdress {id} treasurer")
       _ = mailroom("deliver")
@@ -312,7 +289,7 @@ test "a correction that succeeds outlasts a power cut, however the post before i
 test "a power cut can't bring a dropped plan back without its copies" with scenarios {
   set_time_limit(120s)
   with_cover(() => {
-    id = held_up_by_ann("ann")
+    id = bill_at(:held_up, "ann")
 
     // This is what a readdress leaves if it's killed just before its last sync.
     main_host().run_function(() => {
@@ -331,7 +308,7 @@ test "however a correction and a deliverer overlap, readdress's answer says who 
     with scenarios {
   set_time_limit(120s)
   with_cover(() => {
-    id = if each(false, true) { held_up_by_ann("ann") } else { post_bill("ann") }
+    id = if each(false, true) { bill_at(:held_up, "ann") } else { post_bill("ann") }
     (result, delivered) = overlap("readdress {id} treasurer", "deliver")
     expect (delivered.exit_code, delivered.stderr) == (0, "")
 
@@ -398,7 +375,7 @@ test "however a correction and a repeated post overlap, the addresses and any ma
 
 test "however two corrections overlap, both succeed, and one counts" with scenarios {
   with_cover(() => {
-    id = held_up_by_ann("ann")
+    id = bill_at(:held_up, "ann")
     expect overlap("readdress {id} bob", "readdress {id} dora")
       == (corrected(id, "bob"), corrected(id, "dora"))
     _ = succeed("deliver")
@@ -491,28 +468,15 @@ test "a post is still a repeat if the letter's record is damaged or gone" with s
   })
 }
 
-type Waiting = posted | held_up | resent | resent_and_held_up
-
-// Leaves an ordinary bill for Ann in the spool, which has reached nobody.
-fn waiting_for_ann(waiting: Waiting) -> Text {
-  if waiting is :posted { return post_bill("ann") }
-  if waiting is :held_up { return held_up_by_ann("ann") }
-
-  id = post_bill("nobody")
-  _ = succeed("deliver")
-  _ = succeed("resend {id} ann")
-  if waiting is :resent_and_held_up {
-    block_desk("ann")
-    expect mailroom("deliver").exit_code == 1
-    unblock_desk("ann")
-  }
-
-  id
-}
-
 test "readdress --personal keeps a corrected letter from a stand-in" with scenarios {
   with_cover(() => {
-    id = waiting_for_ann(each(Waiting.all))
+    // At each of these it's an ordinary bill for Ann, which has reached nobody.
+    stage: Stage = each(:posted, :held_up, :resent, :resent_and_held_up)
+    id = bill_at(
+      stage,
+      if stage is :posted | :held_up { "ann" } else { "nobody" },
+      resent_to: "ann",
+    )
     expect mailroom("readdress {id} carl --personal") == corrected(id, "carl")
     expect succeed("deliver") == "{id} delivered to 1 desk\n" and holders() == "carl"
   })
@@ -536,7 +500,7 @@ test "whatever overlaps a readdress --personal that succeeds, the letter stays p
     with scenarios {
   set_time_limit(120s)
   with_cover(() => {
-    id = held_up_by_ann("ann")
+    id = bill_at(:held_up, "ann")
     other = each("deliver", "readdress {id} treasurer", "post bill.pdf ann --personal")
     (result, _) = overlap("readdress {id} carl --personal", other)
 
@@ -553,7 +517,7 @@ test "whatever overlaps a readdress --personal that succeeds, the letter stays p
 test "whatever fails, readdress --personal gives the addresses and the mark together"
     with scenarios {
   with_cover(() => {
-    id = held_up_by_ann("ann")
+    id = bill_at(:held_up, "ann")
     result = simulate(() => mailroom("readdress {id} carl --personal"))
     power_loss()
     _ = succeed("deliver")

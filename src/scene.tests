@@ -17,6 +17,15 @@ pub const company = """
   forward bob 2100-01-01: ann
   """
 
+// Dora covers for Carl, who'll be back, and Eve for Fred, who won't.
+pub const cover = """
+  person ann bob carl dora eve fred
+  department sales: ann bob
+  role treasurer: carl
+  forward carl 2000-01-01..2999-01-17: dora
+  forward fred 2000-01-01..: eve
+  """
+
 pub const bill = "Please pay 100."
 
 const max_file_operations = 150
@@ -32,6 +41,14 @@ pub fn with_office(scene: fn()) {
       scene()
     },
   )
+}
+
+// The same, with the rules in `cover`.
+pub fn with_cover(scene: fn()) {
+  with_office(() => {
+    install(cover)
+    scene()
+  })
 }
 
 pub fn mailroom(arguments: Str) -> CommandResult { run_command("office {arguments}") }
@@ -106,6 +123,32 @@ pub fn current_version() -> Text {
 
 // Posts the bill, and returns its id.
 pub fn post_bill(addresses: Str) -> Text { succeed("post bill.pdf {addresses}").trim() }
+
+// How far a letter has got, and the tray that it's then in.
+pub table Stage      | tray: Str {
+  posted             | "spool"
+  held_up            | "spool"
+  delivered          | "delivered"
+  returned           | "returned"
+  resent             | "spool"
+  resent_and_held_up | "spool"
+}
+
+// Posts the bill, takes it that far, and returns its id. The addresses have to suit the stage: it
+// returns only for a dead end, and it's Ann's desk that holds it up. That's then mended.
+pub fn bill_at(stage: Stage, addresses: Str, resent_to: Str = "") -> Text {
+  id = post_bill(addresses)
+  if stage is not :posted | :held_up { _ = succeed("deliver") }
+  if stage is :resent | :resent_and_held_up { _ = succeed("resend {id} {resent_to}") }
+  if stage is :held_up | :resent_and_held_up {
+    block_desk("ann")
+    expect mailroom("deliver").exit_code == 1
+    unblock_desk("ann")
+  }
+
+  expect names_in(stage.tray).has(id)
+  id
+}
 
 // The names in one of the office's folders, which counts as empty if it's missing.
 pub fn names_in(folder: Str) -> List<Text> {

@@ -1,35 +1,12 @@
 #!/usr/bin/env python3
 """Races a late `post --personal` against real deliverers and a resend, for each of many letters."""
-import os
 import pathlib
 import random
-import subprocess
 import time
 
+from commands import finish, mailroom, office, start
+
 LETTERS = 100
-
-office = pathlib.Path("office")
-command = [os.environ["PROGRAM"], str(office)]
-
-
-def start(*arguments):
-    pipe = subprocess.PIPE
-    return subprocess.Popen(command + list(arguments), stdout=pipe, stderr=pipe, text=True)
-
-
-def finish(process):
-    try:
-        out, error = process.communicate(timeout=30)
-    finally:
-        process.kill()
-    return process.returncode, out, error
-
-
-def mailroom(*arguments):
-    code, out, error = finish(start(*arguments))
-    assert code == 0, error
-    return out.strip()
-
 
 pathlib.Path("rules.txt").write_text(
     "person carl dora eve fred\n"
