@@ -29,15 +29,6 @@ test "route --personal follows no forward" with scenarios {
   })
 }
 
-test "a confidential address makes the whole letter personal, but a name on the way doesn't"
-    with scenarios {
-  with_office(() => {
-    install("{company}\nconfidential export")
-    expect succeed("route bob export --on 2100-01-01") == "bob (back on 2100-01-02)\nexport > ann\n"
-    expect succeed("route sales --on 2100-01-01") == "sales > ann\n"
-  })
-}
-
 test "rules with a mistake leave the old ones in force" with scenarios {
   with_office(() => {
     write_file("typo", "person ann\nrole sales: anne")

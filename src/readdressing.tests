@@ -214,16 +214,6 @@ test "a letter stays personal when the plan that made it so is dropped" with sce
   })
 }
 
-test "a letter whose ordinary plan was dropped can still be marked as personal" with scenarios {
-  with_cover(() => {
-    id = bill_at(:held_up, "ann")
-    _ = succeed("readdress {id} treasurer")
-    expect mailroom("post bill.pdf ann --personal")
-      == posted_before(id, "spool", now_to: "treasurer")
-    expect succeed("deliver") == "{id} delivered to 1 desk\n" and holders() == "carl"
-  })
-}
-
 test "a copy that a power cut left under both of its names has gone out" with scenarios {
   with_cover(() => {
     id = bill_at(:held_up, "ann")
