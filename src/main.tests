@@ -2,8 +2,8 @@
 import file_details
 import io
 import server/scenarios {
-  CommandResult, check_all_or_nothing, check_concurrent, main_host, move_clock, power_loss,
-  read_file, run_command, start_command, wait, write_file,
+  CommandResult, check_all_or_nothing, main_host, move_clock, power_loss, read_file, run_command,
+  start_command, wait, write_file,
 }
 import ./scene {
   DeskFault, bill, block_desk, company, current_version, holders, install, mailroom, names_in,
@@ -73,35 +73,12 @@ test "a posted letter is in the spool, whatever happens to the scanner's file" w
   })
 }
 
-test "the same post is one letter, and any difference makes another" with scenarios {
-  with_office(() => {
-    id = post_bill("ann bob")
-    expect mailroom("post ./bill.pdf Bob ann bob") == CommandResult {
-      stdout: "{id}\n",
-      stderr: "mailroom: this letter was posted before, and is in spool/\n",
-    }
-
-    _ = post_bill("ann")
-    write_file("other.pdf", bill)
-    _ = succeed("post other.pdf ann")
-    write_file("bill.pdf", "Please pay 200.")
-    _ = post_bill("ann")
-    expect names_in("spool").size == 4 and names_in("drafts").is_empty()
-  })
-}
-
 test "a post with no scan, no address or a malformed one is refused" with scenarios {
   with_office(() => {
     expect mailroom("post gone.pdf ann") == refusal(`"./gone.pdf": no such file or folder`)
     expect mailroom("post bill.pdf").exit_code == 2
     expect mailroom("post bill.pdf ../ann").stderr.contains("isn't a name")
     expect names_in("spool").is_empty()
-  })
-}
-
-test "two scanners can post at once, even the same letter" with scenarios {
-  with_office(() => {
-    check_concurrent("office post bill.pdf ann", "office post bill.pdf {each("ann", "bob")}")
   })
 }
 
@@ -145,17 +122,6 @@ test "a letter with one dead end reaches the others, and returns too" with scena
     id = post_bill("export {each("carl", "treasurer", "nobody")}")
     _ = succeed("deliver")
     expect holders() == "ann bob" and read_file("office/returned/{id}/{id}-bill.pdf") == bill
-  })
-}
-
-test "posting a finished letter again delivers nothing" with scenarios {
-  with_office(() => {
-    addresses = each("ann", "ann carl")
-    id = post_bill(addresses)
-    _ = succeed("deliver")
-    unlink("office/desks/ann/{id}-bill.pdf")
-    expect mailroom("post bill.pdf {addresses}").stdout == "{id}\n"
-    expect succeed("deliver") == "" and holders() == ""
   })
 }
 

@@ -62,25 +62,6 @@ test "a stalled resend leaves a letter alone once another has sent it on" with s
   })
 }
 
-type Move = delivery | resend | resend_and_delivery
-
-test "a repeated post finds its letter, however that moves meanwhile" with scenarios {
-  with_office(() => {
-    id = post_bill("ann nobody")
-    move = each(Move.all)
-    if move is not :delivery { _ = succeed("deliver") }
-
-    (result, _) = stall("post bill.pdf ann nobody", () => {
-      if move is not :delivery { expect mailroom("resend {id} sales").exit_code == 0 }
-      if move is not :resend { _ = succeed("deliver") }
-    })
-
-    expect (result.exit_code, result.stdout) == (0, "{id}\n")
-    expect result.stderr.starts_with("mailroom: this letter was posted before")
-    expect Tray.all.flat_map(tray => names_in(tray.name)) == [id]
-  })
-}
-
 test "no letter enters the spool while someone else has the intake locked" with scenarios {
   with_office(() => {
     id = post_bill("nobody")

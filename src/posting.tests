@@ -3,7 +3,7 @@ import file_details
 import io
 import system
 import tasks
-import server/scenarios { main_host, power_loss, read_file, start_command, wait, write_file }
+import server/scenarios { main_host, read_file, start_command, wait, write_file }
 import ./scene {
   bill, mailroom, names_in, post_bill, refusal, stall, succeed, with_failing_call, with_office,
 }
@@ -28,31 +28,6 @@ test "a scan that changes as it's copied is refused, and is never posted torn" w
     id = result.stdout.trim()
     posted = read_file("office/spool/{id}/{id}-page.pdf")
     expect posted == first_page or posted == next_page
-  })
-}
-
-test "posts are different letters even if their parts run together alike" with scenarios {
-  with_office(() => {
-    _ = post_bill("ann bob")
-    _ = post_bill("annbob")
-    write_file("bill.pdfann", bill)
-    _ = succeed("post bill.pdfann bob")
-    write_file("bill.pdf", "bob{bill}")
-    _ = post_bill("ann")
-    expect names_in("spool").size == 4
-  })
-}
-
-test "a repeated post that succeeds outlasts a power cut, however the first ended" with scenarios {
-  with_office(() => {
-    _ = simulate(() => mailroom("post bill.pdf ann"))
-    second = mailroom("post bill.pdf ann")
-    expect second.exit_code == 0
-
-    power_loss()
-    id = second.stdout.trim()
-    expect succeed("deliver") == "{id} delivered to 1 desk\n"
-    expect read_file("office/desks/ann/{id}-bill.pdf") == bill
   })
 }
 

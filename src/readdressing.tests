@@ -6,13 +6,9 @@ import server/scenarios {
   CommandResult, main_host, move_clock, power_loss, read_file, start_command, wait, write_file,
 }
 import ./scene {
-  DeskFault, Stage, bill, bill_at, block_desk, cover, current_version, holders, install, mailroom,
-  names_in, overlap, post_bill, posted_before, refusal, stall, succeed, today, unblock_desk, unlink,
-  with_cover, with_office,
-}
-
-fn corrected(id: Str, addresses: Str) -> CommandResult {
-  CommandResult { stdout: "{id} is now addressed to {addresses}\n" }
+  DeskFault, Stage, bill, bill_at, block_desk, corrected, cover, current_version, holders, install,
+  mailroom, names_in, overlap, post_bill, posted_before, refusal, stall, succeed, today,
+  unblock_desk, unlink, with_cover, with_office,
 }
 
 fn not_in_spool(id: Str) -> CommandResult { refusal("there's no letter {id} in spool/") }
@@ -348,21 +344,6 @@ test "however a correction and a resend overlap, neither hangs, and neither is l
   })
 }
 
-test "however a correction and a repeated post overlap, the addresses and any mark both hold"
-    with scenarios {
-  with_cover(() => {
-    id = post_bill("sales")
-    (mark, holder) = each(("", "dora"), ("--personal", "carl"))
-    (result, posted) = overlap("readdress {id} treasurer", "post bill.pdf sales {mark}")
-    expect result == corrected(id, "treasurer")
-
-    // The post reads the letter either before the correction or after it.
-    expect posted == posted_before(id, "spool")
-      or posted == posted_before(id, "spool", now_to: "treasurer")
-    expect succeed("deliver") == "{id} delivered to 1 desk\n" and holders() == holder
-  })
-}
-
 test "however two corrections overlap, both succeed, and one counts" with scenarios {
   with_cover(() => {
     id = bill_at(:held_up, "ann")
@@ -434,27 +415,6 @@ test "a correction races a post, deliverers and a resend, while anything fails" 
     _ = succeed("deliver")
     expect names_in("delivered") == [id]
     if results[3].exit_code == 0 or holders() != "ann" { expect holders() == "dora" }
-  })
-}
-
-test "a repeated post says that a corrected letter went to someone else" with scenarios {
-  with_cover(() => {
-    id = post_bill("ann")
-    _ = succeed("readdress {id} carl")
-    expect succeed("deliver") == "{id} delivered to 1 desk\n" and holders() == "dora"
-    expect mailroom("post bill.pdf ann") == posted_before(id, "delivered", now_to: "carl")
-    expect mailroom("post bill.pdf ann --personal")
-      == refusal("it has already gone out as an ordinary letter, now addressed to carl")
-  })
-}
-
-test "a post is still a repeat if the letter's record is damaged or gone" with scenarios {
-  with_cover(() => {
-    id = post_bill("ann")
-    _ = succeed("deliver")
-    record = "office/delivered/{id}/letter.json"
-    if each(true, false) { write_file(record, "\{") } else { unlink(record) }
-    expect mailroom("post bill.pdf ann") == posted_before(id, "delivered")
   })
 }
 

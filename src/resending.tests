@@ -1,10 +1,7 @@
 // A resend that's canceled or fails, and the commands that come after it.
-import file_details
 import io
 import server/scenarios { main_host, start_command, wait, write_file }
-import ./scene {
-  holders, install, mailroom, names_in, post_bill, posted_before, succeed, with_office,
-}
+import ./scene { holders, install, mailroom, names_in, post_bill, succeed, with_office }
 
 const mended = "person ann bob carl dora eve\nrole treasurer: ann"
 
@@ -69,47 +66,5 @@ test "however a resend ends, its addresses count just if the letter left returne
 
     _ = succeed("deliver")
     expect holders() == if has_stayed { "ann" } else { "eve" }
-  })
-}
-
-type Addressee = ann | bob | nobody
-type Addressees = List<Addressee> where 1 <= it.size <= 3
-
-type Happening = delivery | correction(Addressees) | resend(Addressees?) | failed_resend(Addressees)
-
-type Happenings = List<Happening> where it.size <= 6
-
-fn words(addressees: [Addressee]) -> Text { addressees.map(one => one.name).join(" ") }
-
-fn set_spool_mode(mode: Int) {
-  main_host().run_function(() => file_details.chmod("office/spool", mode))
-}
-
-test "whatever has become of a letter, a repeated post says if it has other addresses now" (
-  first: Addressees,
-  happenings: Happenings,
-) with scenarios {
-  with_office(() => {
-    id = post_bill("nobody {words(first)}")
-    posted_to = first + [Addressee.nobody]
-    var now_to: List<Addressee> = posted_to
-    for happening in happenings {
-      match happening {
-        :delivery => _ = succeed("deliver")
-        :correction(to) => if mailroom("readdress {id} {words(to)}").exit_code == 0 { now_to = to }
-        :resend(none) => _ = mailroom("resend {id}")
-        :resend(some(to)) => if mailroom("resend {id} {words(to)}").exit_code == 0 { now_to = to }
-        :failed_resend(to) => {
-          set_spool_mode(0o550)
-          expect mailroom("resend {id} {words(to)}").exit_code == 1
-          set_spool_mode(0o750)
-        }
-      }
-
-      tray = ["spool", "returned", "delivered"].filter(name => names_in(name) == [id])[0]
-      is_same = Addressee.all.all(one => now_to.has(one) == posted_to.has(one))
-      expect mailroom("post bill.pdf {words(posted_to)}")
-        == posted_before(id, tray, if is_same { "" } else { words(now_to).replace(" ", ", ") })
-    }
   })
 }

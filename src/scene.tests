@@ -108,6 +108,10 @@ pub fn posted_before(id: Str, tray: Str, now_to: Str = "") -> CommandResult {
   }
 }
 
+pub fn corrected(id: Str, addresses: Str) -> CommandResult {
+  CommandResult { stdout: "{id} is now addressed to {addresses}\n" }
+}
+
 pub fn refusal(message: Str) -> CommandResult {
   CommandResult { exit_code: 1, stderr: "mailroom: {message}\n" }
 }
