@@ -1,9 +1,41 @@
-// Putting rules in force, while their file is unfinished.
+// The rules command: which files it refuses, and how it puts the others in force.
 import file_details
 import io
 import tasks
-import server/scenarios { main_host, read_file, run_command, wait, write_file }
-import ./scene { current_version, mailroom, names_in, refusal, stall, succeed, with_office }
+import server/scenarios {
+  check_all_or_nothing, main_host, read_file, run_command, wait, write_file,
+}
+import ./scene {
+  company, current_version, install, mailroom, names_in, refusal, stall, succeed, with_office,
+}
+
+test "rules with a mistake leave the old ones in force" with scenarios {
+  with_office(() => {
+    write_file("typo", "person ann\nrole sales: anne")
+    expect mailroom("rules typo") == refusal(`line 2: "anne" isn't defined`)
+    expect succeed("route export") == "export > ann\nexport > bob\n"
+  })
+}
+
+test "each version of the rules is kept, and can't be edited unnoticed" with scenarios {
+  with_office(() => {
+    first = current_version()
+    install("person zed")
+    expect read_file("office/rules/{first}.txt") == company
+
+    second = current_version()
+    write_file("office/rules/{second}.txt", "person ann")
+    expect mailroom("route ann")
+      == refusal("rules {second} were edited in place: install them with `mailroom OFFICE rules`")
+  })
+}
+
+test "whatever fails, the old rules or the new ones are in force" with scenarios {
+  with_office(() => {
+    write_file("next", "person zed\ngroup sales: zed")
+    check_all_or_nothing("office rules next", reads: ["office route sales"])
+  })
+}
 
 const first_lines = "person ann dora\nforward ann 2000-01-01..2999-12-31: dora\n"
 const last_line = "confidential ann\n"

@@ -2,12 +2,13 @@
 import file_details
 import io
 import server/scenarios {
-  CommandResult, check_all_or_nothing, main_host, move_clock, power_loss, read_file, run_command,
-  start_command, wait, write_file,
+  CommandResult, main_host, move_clock, power_loss, read_file, run_command, start_command, wait,
+  write_file,
 }
 import ./scene {
   DeskFault, bill, block_desk, company, current_version, holders, install, mailroom, names_in,
-  post_bill, refusal, succeed, today, unblock_desk, unlink, with_failing_call, with_office,
+  post_bill, refusal, succeed, today, treasurer_loop, treasurer_on_a_loop, unblock_desk, unlink,
+  with_failing_call, with_office,
 }
 
 test "route shows the way to each desk, today or on another day" with scenarios {
@@ -29,56 +30,10 @@ test "route --personal follows no forward" with scenarios {
   })
 }
 
-test "rules with a mistake leave the old ones in force" with scenarios {
-  with_office(() => {
-    write_file("typo", "person ann\nrole sales: anne")
-    expect mailroom("rules typo") == refusal(`line 2: "anne" isn't defined`)
-    expect succeed("route export") == "export > ann\nexport > bob\n"
-  })
-}
-
-test "each version of the rules is kept, and can't be edited unnoticed" with scenarios {
-  with_office(() => {
-    first = current_version()
-    install("person zed")
-    expect read_file("office/rules/{first}.txt") == company
-
-    second = current_version()
-    write_file("office/rules/{second}.txt", "person ann")
-    expect mailroom("route ann")
-      == refusal("rules {second} were edited in place: install them with `mailroom OFFICE rules`")
-  })
-}
-
 test "a folder that isn't an office is refused" with scenarios {
   with_office(() => {
     expect run_command(". route ann")
       == refusal("this office has no rules yet: install some with `mailroom OFFICE rules`")
-  })
-}
-
-test "whatever fails, the old rules or the new ones are in force" with scenarios {
-  with_office(() => {
-    write_file("next", "person zed\ngroup sales: zed")
-    check_all_or_nothing("office rules next", reads: ["office route sales"])
-  })
-}
-
-test "a posted letter is in the spool, whatever happens to the scanner's file" with scenarios {
-  with_office(() => {
-    id = post_bill("sales")
-    write_file("bill.pdf", "the next page")
-    expect names_in("spool") == [id]
-    expect read_file("office/spool/{id}/{id}-bill.pdf") == bill
-  })
-}
-
-test "a post with no scan, no address or a malformed one is refused" with scenarios {
-  with_office(() => {
-    expect mailroom("post gone.pdf ann") == refusal(`"./gone.pdf": no such file or folder`)
-    expect mailroom("post bill.pdf").exit_code == 2
-    expect mailroom("post bill.pdf ../ann").stderr.contains("isn't a name")
-    expect names_in("spool").is_empty()
   })
 }
 
@@ -203,87 +158,6 @@ test "a damaged letter stays in the spool, and doesn't hold up other letters" wi
   })
 }
 
-test "a resent letter goes only to those who haven't had it" with scenarios {
-  with_office(() => {
-    first_version = current_version()
-    id = post_bill("ann treasurer")
-    _ = succeed("deliver")
-    unlink("office/desks/ann/{id}-bill.pdf")
-
-    install("person ann bob\nrole treasurer: bob")
-    expect succeed("resend {id}") == "{id} is back in the spool\n"
-    expect succeed("deliver") == "{id} delivered to 1 desk\n" and holders() == "bob"
-    expect read_file("office/delivered/{id}/receipt.txt") == """
-      Receipt for {id}-bill.pdf
-
-      Addressed to ann, treasurer
-      Routed on {today()} by rules {first_version}
-        to ann: ann
-        dead end: treasurer: has no members
-      Outcome: delivered to 1 desk, and returned to the mailroom
-
-      Addressed to ann, treasurer
-      Routed on {today()} by rules {current_version()}
-        to bob: treasurer > bob
-        already had it: ann
-      Outcome: delivered to 1 desk
-
-      """
-  })
-}
-
-test "a letter can be resent to new addresses each time it returns, and only then" with scenarios {
-  with_office(() => {
-    id = post_bill("ann nobody")
-    expect mailroom("resend {id}") == refusal("there's no letter {id} in returned/")
-    for addresses in ["bob carl", "sales"] {
-      _ = succeed("deliver")
-      _ = succeed("resend {id} {addresses}")
-    }
-
-    expect succeed("deliver") == "{id} delivered to 0 desks\n" and holders() == "ann bob"
-    expect mailroom("resend {id}") == refusal("there's no letter {id} in returned/")
-  })
-}
-
-test "every dead end and every trip is reported, however many there are" with scenarios {
-  with_office(() => {
-    addresses = "sales carl treasurer zed"
-    dead_ends = [
-      "dead end: treasurer: has no members\n",
-      "dead end: zed: no such name\n",
-      "dead end: carl: loop with no real recipient, among carl, dora\n",
-    ]
-
-    expect mailroom("route {addresses}").stdout
-      == "sales > ann\nsales > export > bob\n{dead_ends.join("")}"
-
-    id = post_bill(addresses)
-    expect succeed("deliver")
-      == "{id} delivered to 2 desks, and returned to the mailroom\n{id} {dead_ends.join("{id} ")}"
-
-    for _ in 0..2 {
-      _ = succeed("resend {id}")
-      _ = succeed("deliver")
-    }
-
-    trips = [
-      ("  to ann: sales > ann\n  to bob: sales > export > bob\n", 2),
-      ("  already had it: ann\n  already had it: bob\n", 0),
-      ("  already had it: ann\n  already had it: bob\n", 0),
-    ].map(((people, count)) => """
-
-      Addressed to sales, carl, treasurer, zed
-      Routed on {today()} by rules {current_version()}
-      {people}  {dead_ends.join("  ")}Outcome: delivered to {count} desks, and returned to the mailroom
-
-      """)
-
-    expect read_file("office/returned/{id}/receipt.txt")
-      == "Receipt for {id}-bill.pdf\n{trips.join("")}"
-  })
-}
-
 test "a watching deliverer takes each letter at once, by the rules of that moment" with scenarios {
   with_office(() => {
     _ = post_bill("ann")
@@ -386,16 +260,6 @@ test "a watcher reports each trouble once, whatever goes on" (happenings: Happen
   })
 }
 
-const treasurer_on_a_loop = """
-  person ann bob carl dora eve
-  department sales: ann bob
-  role treasurer: carl
-  forward carl 2000-01-01..: dora
-  forward dora 2000-01-01..: carl
-  """
-
-const treasurer_loop = "dead end: treasurer > carl: loop with no real recipient, among carl, dora"
-
 test "a blocked desk doesn't hide a loop" with scenarios {
   with_office(() => {
     install(treasurer_on_a_loop)
@@ -484,46 +348,5 @@ test "a watcher prints a letter's dead ends for each trip that's held up, and at
     summary = "{id} delivered to 1 desk, and returned to the mailroom\n"
     expect watcher.stdout() == dead_end.repeat(2) + summary + dead_end
     watcher.signal(:kill)
-  })
-}
-
-test "a resend that reaches nobody new keeps the scan, which can be posted anew" with scenarios {
-  with_office(() => {
-    install(treasurer_on_a_loop)
-    block_desk("eve")
-    id = post_bill("sales treasurer")
-    expect succeed("deliver")
-      == "{id} delivered to 2 desks, and returned to the mailroom\n{id} {treasurer_loop}\n"
-    for person in ["ann", "bob"] { unlink("office/desks/{person}/{id}-bill.pdf") }
-
-    expect succeed("resend {id} ann") == "{id} is back in the spool\n"
-    expect succeed("deliver") == "{id} delivered to 0 desks\n"
-    expect names_in("delivered/{id}") == ["{id}-bill.pdf", "letter.json", "receipt.txt"].sorted()
-    expect read_file("office/delivered/{id}/{id}-bill.pdf") == bill
-    expect read_file("office/delivered/{id}/receipt.txt")
-        ?.ends_with("  already had it: ann\nOutcome: delivered to 0 desks\n")
-      == true
-
-    next = succeed("post office/delivered/{id}/{id}-bill.pdf eve treasurer").trim()
-    result = mailroom("deliver")
-    expect (result.exit_code, result.stdout) == (1, "{next} {treasurer_loop}\n")
-  })
-}
-
-test "a resent letter loses its scan just if it's delivered, and to somebody new" with scenarios {
-  with_office(() => {
-    id = post_bill("ann nobody")
-    _ = succeed("deliver")
-    (addresses, tray, has_scan) = each(
-      ("ann", "delivered", true),
-      ("bob", "delivered", false),
-      ("ann bob", "delivered", false),
-      ("ann nobody", "returned", true),
-      ("bob nobody", "returned", true),
-    )
-
-    _ = succeed("resend {id} {addresses}")
-    _ = succeed("deliver")
-    expect names_in(tray) == [id] and names_in("{tray}/{id}").has("{id}-bill.pdf") == has_scan
   })
 }

@@ -1,4 +1,5 @@
-// Posting, while the scanner misbehaves or the machine fails.
+// Posting a new letter, even while the scanner misbehaves or the machine fails. A second post of it
+// is in repeated_posts.tests.
 import file_details
 import io
 import system
@@ -6,6 +7,24 @@ import tasks
 import server/scenarios { main_host, read_file, start_command, wait, write_file }
 import ./scene {
   bill, mailroom, names_in, post_bill, refusal, stall, succeed, with_failing_call, with_office,
+}
+
+test "a posted letter is in the spool, whatever happens to the scanner's file" with scenarios {
+  with_office(() => {
+    id = post_bill("sales")
+    write_file("bill.pdf", "the next page")
+    expect names_in("spool") == [id]
+    expect read_file("office/spool/{id}/{id}-bill.pdf") == bill
+  })
+}
+
+test "a post with no scan, no address or a malformed one is refused" with scenarios {
+  with_office(() => {
+    expect mailroom("post gone.pdf ann") == refusal(`"./gone.pdf": no such file or folder`)
+    expect mailroom("post bill.pdf").exit_code == 2
+    expect mailroom("post bill.pdf ../ann").stderr.contains("isn't a name")
+    expect names_in("spool").is_empty()
+  })
 }
 
 test "a scan that changes as it's copied is refused, and is never posted torn" with scenarios {

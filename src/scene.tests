@@ -26,6 +26,17 @@ pub const cover = """
   forward fred 2000-01-01..: eve
   """
 
+pub const treasurer_on_a_loop = """
+  person ann bob carl dora eve
+  department sales: ann bob
+  role treasurer: carl
+  forward carl 2000-01-01..: dora
+  forward dora 2000-01-01..: carl
+  """
+
+pub const treasurer_loop =
+  "dead end: treasurer > carl: loop with no real recipient, among carl, dora"
+
 pub const bill = "Please pay 100."
 
 const max_file_operations = 150
