@@ -6,9 +6,9 @@ import server/scenarios {
   write_file,
 }
 import ./scene {
-  DeskFault, bill, block_desk, company, current_version, holders, install, mailroom, names_in,
-  post_bill, refusal, succeed, today, treasurer_loop, treasurer_on_a_loop, unblock_desk, unlink,
-  with_failing_call, with_office,
+  DeskFault, bill, block_desk, company, current_version, dead_end_lines, hold_letter, holders,
+  install, mailroom, names_in, post_bill, refusal, succeed, today, treasurer_loop,
+  treasurer_on_a_loop, unblock_desk, unlink, with_failing_call, with_office,
 }
 
 test "route shows the way to each desk, today or on another day" with scenarios {
@@ -158,36 +158,6 @@ test "a damaged letter stays in the spool, and doesn't hold up other letters" wi
   })
 }
 
-test "a watching deliverer takes each letter at once, by the rules of that moment" with scenarios {
-  with_office(() => {
-    _ = post_bill("ann")
-    deliverer = start_command("office deliver --watch")
-    wait(1s)
-    expect holders() == "ann"
-
-    install("person zed\ngroup sales: zed")
-    _ = post_bill("sales")
-    wait(1s)
-    expect holders() == "ann zed"
-    deliverer.signal(:kill)
-  })
-}
-
-test "a watching deliverer reports a blocked desk once, and keeps trying it" with scenarios {
-  with_office(() => {
-    id = post_bill("ann")
-    block_desk("ann")
-    deliverer = start_command("office deliver --watch")
-    wait(1m)
-    expect deliverer.stderr().lines().size == 1 and names_in("spool") == [id]
-
-    unblock_desk("ann")
-    wait(6s)
-    expect holders() == "ann" and deliverer.stdout() == "{id} delivered to 1 desk\n"
-    deliverer.signal(:kill)
-  })
-}
-
 test "a desk that isn't writable is named as the trouble" with scenarios {
   with_office(() => {
     id = post_bill("ann")
@@ -206,57 +176,6 @@ test "whatever is wrong with a desk, the message points there, and its copy wait
     expect result.exit_code == 1 and result.stderr.lines().size == 1
     expect result.stderr.starts_with("mailroom: {id} stays in the spool: \"office/desks/ann")
     expect names_in("spool/{id}/copies") == ["ann"] and names_in("desks/bob").size == 1
-  })
-}
-
-// Holds a letter in the spool as another deliverer would, for long enough that each watcher sees
-// it.
-fn hold_letter(id: Str) {
-  main_host().run_function(() => {
-    _held = io.Folder.open_to_edit("office").subfolder("spool/{id}").lock()
-    wait(6s)
-  })
-}
-
-test "a trouble isn't reported again because another deliverer tried the letter" with scenarios {
-  with_office(() => {
-    id = post_bill("ann")
-    block_desk("ann")
-    deliverer = start_command("office deliver --watch")
-    wait(1s)
-    hold_letter(id)
-    wait(6s)
-    expect deliverer.stderr().lines().size == 1
-    deliverer.signal(:kill)
-  })
-}
-
-type Happening = letter_for_ann | letter_for_bob | hold(u8) | quiet
-type Happenings = List<Happening> where it.size <= 8
-
-test "a watcher reports each trouble once, whatever goes on" (happenings: Happenings)
-    with scenarios {
-  with_office(() => {
-    block_desk("ann")
-    var held_up: List<Text> = [post_bill("ann")]
-    deliverer = start_command("office deliver --watch")
-    for at, happening in happenings {
-      write_file("bill.pdf", "Letter {at}")
-      match happening {
-        :letter_for_ann => held_up.push(post_bill("ann"))
-        :letter_for_bob => _ = post_bill("bob")
-        :hold(choice) => hold_letter(held_up[Int(choice) % held_up.size])
-        :quiet => wait(6s)
-      }
-    }
-
-    wait(6s)
-    expect deliverer.stderr().lines().map(line => copy line).sorted()
-      == held_up.sorted().map(id => {
-        "mailroom: {id} stays in the spool: \"office/desks/ann\": it isn't a folder"
-      })
-
-    deliverer.signal(:kill)
   })
 }
 
@@ -279,12 +198,6 @@ test "a blocked desk doesn't hide a loop" with scenarios {
     expect succeed("deliver")
       == "{id} delivered to 1 desk, and returned to the mailroom\n{id} {treasurer_loop}\n"
   })
-}
-
-// The lines for a letter's dead ends, going by what `route` shows for its addresses.
-fn dead_end_lines(id: Str, addresses: Str) -> Text {
-  shown = mailroom("route {addresses}").stdout
-  shown.lines().filter(line => line.starts_with("dead end")).map(line => "{id} {line}\n").join("")
 }
 
 test "whatever is wrong with a desk, each run prints its letter's dead ends once" with scenarios {
@@ -317,36 +230,5 @@ test "whichever call to the disk fails once a copy is out, the dead ends are pri
     } else if holders() == "ann" {
       expect (result.exit_code, result.stdout) == (1, expected)
     }
-  })
-}
-
-test "a watcher prints a letter's dead ends for each trip that's held up, and at its end"
-    with scenarios {
-  with_office(() => {
-    for person in ["ann", "bob"] { block_desk(person) }
-    id = post_bill("ann carl")
-    dead_end = dead_end_lines(id, "carl")
-    watcher = start_command("office deliver --watch")
-    wait(1s)
-
-    // The first trip ends and the second begins between two of the watcher's passes.
-    unblock_desk("ann")
-    _ = succeed("deliver")
-    _ = succeed("resend {id} bob carl")
-    wait(1m)
-    expect watcher.stdout() == dead_end.repeat(2)
-
-    // Failing to read the letter doesn't make its dead ends news again.
-    main_host().edit_disk(disk => { disk.denied = ["office/spool/{id}/letter.json"] })
-    wait(6s)
-    main_host().edit_disk(disk => { disk.denied = [] })
-    wait(6s)
-    expect watcher.stderr().contains("letter.json") and watcher.stdout() == dead_end.repeat(2)
-
-    unblock_desk("bob")
-    wait(6s)
-    summary = "{id} delivered to 1 desk, and returned to the mailroom\n"
-    expect watcher.stdout() == dead_end.repeat(2) + summary + dead_end
-    watcher.signal(:kill)
   })
 }

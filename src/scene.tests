@@ -3,7 +3,7 @@ import file_details
 import io
 import sim
 import time { Date }
-import server/scenarios { CommandResult, main_host, read_file, run_command, write_file }
+import server/scenarios { CommandResult, main_host, read_file, run_command, wait, write_file }
 import ./calendar
 import ./main as tool
 
@@ -209,5 +209,20 @@ pub fn block_desk(person: Str, fault: DeskFault = :file) {
 
 // Mends a desk that's blocked by a file.
 pub fn unblock_desk(person: Str) { unlink("office/desks/{person}") }
+
+// Holds a letter in the spool as another deliverer would, for long enough that each watcher sees
+// it.
+pub fn hold_letter(id: Str) {
+  main_host().run_function(() => {
+    _held = io.Folder.open_to_edit("office").subfolder("spool/{id}").lock()
+    wait(6s)
+  })
+}
+
+// The lines for a letter's dead ends, going by what `route` shows for its addresses.
+pub fn dead_end_lines(id: Str, addresses: Str) -> Text {
+  shown = mailroom("route {addresses}").stdout
+  shown.lines().filter(line => line.starts_with("dead end")).map(line => "{id} {line}\n").join("")
+}
 
 pub fn today() -> Date { main_host().run_function(() => calendar.today()) }
