@@ -1,15 +1,7 @@
-// These tests run the real main on a simulated machine.
-import file_details
-import io
-import server/scenarios {
-  CommandResult, main_host, move_clock, power_loss, read_file, run_command, start_command, wait,
-  write_file,
-}
-import ./scene {
-  DeskFault, bill, block_desk, company, current_version, dead_end_lines, hold_letter, holders,
-  install, mailroom, names_in, post_bill, refusal, succeed, today, treasurer_loop,
-  treasurer_on_a_loop, unblock_desk, unlink, with_failing_call, with_office,
-}
+// The route command, and opening an office. Each other command has its own test files, which
+// README.md lists.
+import server/scenarios { CommandResult, run_command }
+import ./scene { mailroom, refusal, succeed, with_office }
 
 test "route shows the way to each desk, today or on another day" with scenarios {
   with_office(() => {
@@ -34,201 +26,5 @@ test "a folder that isn't an office is refused" with scenarios {
   with_office(() => {
     expect run_command(". route ann")
       == refusal("this office has no rules yet: install some with `mailroom OFFICE rules`")
-  })
-}
-
-test "each desk gets one read-only link to the scan, and the letter gets a receipt" with scenarios {
-  with_office(() => {
-    id = post_bill("sales export ann")
-    expect succeed("deliver") == "{id} delivered to 2 desks\n"
-    expect succeed("deliver") == "" and holders() == "ann bob"
-    expect read_file("office/desks/ann/{id}-bill.pdf") == bill
-
-    found =
-      main_host().run_function(() => file_details.metadata("office/desks/bob/{id}-bill.pdf", false))
-    expect found?.links == 2 and found?.mode == 0o444
-    expect names_in("delivered/{id}") == ["letter.json", "receipt.txt"]
-    expect read_file("office/delivered/{id}/receipt.txt") == """
-      Receipt for {id}-bill.pdf
-
-      Addressed to sales, export, ann
-      Routed on {today()} by rules {current_version()}
-        to ann: ann
-        to bob: export > bob
-      Outcome: delivered to 2 desks
-
-      """
-  })
-}
-
-test "a letter to a forwarding loop returns to the mailroom, with the reason" with scenarios {
-  with_office(() => {
-    id = post_bill("carl")
-    loop_line = "dead end: carl: loop with no real recipient, among carl, dora\n"
-    expect succeed("deliver")
-      == "{id} delivered to 0 desks, and returned to the mailroom\n{id} {loop_line}"
-    expect read_file("office/returned/{id}/{id}-bill.pdf") == bill and holders() == ""
-    expect read_file("office/returned/{id}/receipt.txt")?.contains(loop_line) == true
-  })
-}
-
-test "a letter with one dead end reaches the others, and returns too" with scenarios {
-  with_office(() => {
-    id = post_bill("export {each("carl", "treasurer", "nobody")}")
-    _ = succeed("deliver")
-    expect holders() == "ann bob" and read_file("office/returned/{id}/{id}-bill.pdf") == bill
-  })
-}
-
-test "a held-up letter keeps its rules and its day, and serves nobody twice" with scenarios {
-  with_office(() => {
-    install("{company}\nforward bob {today().plus_days(1) else panic("a date")}..: ann")
-    (version, day) = (current_version(), today())
-    id = post_bill("sales")
-    in_the_way = "office/desks/bob/{id}-bill.pdf"
-    write_file(in_the_way, "Bob's own file")
-
-    expect mailroom("deliver")
-      == refusal("{id} stays in the spool: \"{in_the_way}\": it already exists")
-    expect read_file(in_the_way) == "Bob's own file" and holders() == "ann bob"
-
-    unlink(in_the_way)
-    unlink("office/desks/ann/{id}-bill.pdf")
-    install("person ann carl\ngroup sales: ann carl")
-    move_clock(48h)
-    expect succeed("deliver") == "{id} delivered to 2 desks\n" and holders() == "bob"
-    expect read_file("office/delivered/{id}/receipt.txt")?.contains("on {day} by rules {version}")
-      == true
-  })
-}
-
-test "someone's own file never counts as their copy, however alike they are" with scenarios {
-  with_office(() => {
-    id = post_bill("ann")
-    (own_file, own_text) = ("office/desks/ann/{id}-bill.pdf", each(bill, bill.upper_ascii()))
-    write_file(own_file, own_text)
-
-    expect mailroom("deliver")
-      == refusal("{id} stays in the spool: \"{own_file}\": it already exists")
-    expect read_file(own_file) == own_text and names_in("spool") == [id]
-
-    unlink(own_file)
-    expect succeed("deliver") == "{id} delivered to 1 desk\n" and read_file(own_file) == bill
-  })
-}
-
-test "a copy that a power cut left under both of its names counts once" with scenarios {
-  with_office(() => {
-    id = post_bill("ann")
-    block_desk("ann")
-    expect mailroom("deliver").exit_code == 1
-    unblock_desk("ann")
-
-    main_host().run_function(() => {
-      top = io.Folder.open_to_edit("office")
-      top.make_folders("desks/ann")
-      file_details.make_hard_link_in(top, "spool/{id}/copies/ann", "desks/ann/{id}-bill.pdf")
-    })
-
-    expect succeed("deliver") == "{id} delivered to 1 desk\n"
-    power_loss()
-    expect holders() == "ann" and names_in("delivered/{id}") == ["letter.json", "receipt.txt"]
-  })
-}
-
-test "a desk that's a link isn't followed, and doesn't hold up other desks" with scenarios {
-  with_office(() => {
-    main_host().run_function(() => file_details.make_symlink("../rules", "office/desks/ann"))
-    id = post_bill("sales")
-    before = names_in("rules")
-    expect mailroom("deliver").exit_code == 1
-    expect names_in("rules") == before
-      and names_in("spool") == [id]
-      and names_in("desks/bob").size == 1
-  })
-}
-
-test "a damaged letter stays in the spool, and doesn't hold up other letters" with scenarios {
-  with_office(() => {
-    ids = [post_bill("ann"), post_bill("ann ann export"), post_bill("sales")].sorted()
-    write_file("office/spool/{ids[0]}/letter.json", "\{")
-    result = mailroom("deliver")
-    expect result.exit_code == 1 and result.stderr.contains(ids[0])
-    expect names_in("spool") == ids[..1] and names_in("delivered") == ids[1..]
-  })
-}
-
-test "a desk that isn't writable is named as the trouble" with scenarios {
-  with_office(() => {
-    id = post_bill("ann")
-    block_desk("ann", :read_only)
-    expect mailroom("deliver")
-      == refusal("{id} stays in the spool: \"office/desks/ann/{id}-bill.pdf\": access is denied")
-  })
-}
-
-test "whatever is wrong with a desk, the message points there, and its copy waits" with scenarios {
-  with_office(() => {
-    id = post_bill("sales")
-    block_desk("ann", each(DeskFault.all))
-
-    result = mailroom("deliver")
-    expect result.exit_code == 1 and result.stderr.lines().size == 1
-    expect result.stderr.starts_with("mailroom: {id} stays in the spool: \"office/desks/ann")
-    expect names_in("spool/{id}/copies") == ["ann"] and names_in("desks/bob").size == 1
-  })
-}
-
-test "a blocked desk doesn't hide a loop" with scenarios {
-  with_office(() => {
-    install(treasurer_on_a_loop)
-    block_desk("eve")
-    id = post_bill("eve treasurer")
-    for _ in 0..2 {
-      expect mailroom("deliver") == CommandResult {
-        ..refusal("{id} stays in the spool: \"office/desks/eve\": it isn't a folder"),
-        stdout: "{id} {treasurer_loop}\n",
-      }
-
-      install("person eve\nrole treasurer: eve")  // The saved plan still has the loop.
-    }
-
-    expect not names_in("spool/{id}").has("receipt.txt")
-    unblock_desk("eve")
-    expect succeed("deliver")
-      == "{id} delivered to 1 desk, and returned to the mailroom\n{id} {treasurer_loop}\n"
-  })
-}
-
-test "whatever is wrong with a desk, each run prints its letter's dead ends once" with scenarios {
-  with_office(() => {
-    addresses = "sales {each("bob", "carl")} {each("bob", "treasurer")} {each("bob", "zed")}"
-    id = post_bill(addresses)
-    block_desk("ann", each(DeskFault.all))
-    expected = dead_end_lines(id, addresses)
-
-    watcher = start_command("office deliver --watch")
-    wait(6s)
-    hold_letter(id)
-    wait(6s)
-    watcher.signal(:kill)
-    expect watcher.stdout() == expected
-
-    result = mailroom("deliver")
-    expect (result.exit_code, result.stdout) == (1, expected)
-  })
-}
-
-test "whichever call to the disk fails once a copy is out, the dead ends are printed"
-    with scenarios {
-  with_office(() => {
-    id = post_bill("ann carl")
-    expected = dead_end_lines(id, "ann carl")
-    result = with_failing_call("deliver", max_calls: 400)
-    if result.exit_code == 0 {
-      expect result.stdout == "{id} delivered to 1 desk, and returned to the mailroom\n{expected}"
-    } else if holders() == "ann" {
-      expect (result.exit_code, result.stdout) == (1, expected)
-    }
   })
 }
