@@ -56,9 +56,6 @@ None.
 - `post` refuses a scan that's moved or replaced during either wait, and one that changes between then
   and the end of the copy, as while `post` waits its turn behind another.
 - A `post` that fails removes its draft. One that's killed leaves it until the next `post`.
-- The same scan, under the same file name and to the same addresses, is one letter, for as long as
-  its folder is kept in `delivered/` or `returned/`. Any difference makes another letter, except
-  for `--personal`.
 - A repeated post adds `, now addressed to …` to its refusal of a late `--personal` too. It adds
   nothing if it can't read the letter's record.
 - For `post --personal`, a letter counts as routed once a plan of it has been saved, even if a desk

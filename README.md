@@ -1,68 +1,98 @@
 # mailroom
-Delivers scanned mail through nested groups and absence forwarding into mail folders. Each person
-gets one copy, however many deliverers race, whenever they're killed, and whatever the recipients
-have done with their mail meanwhile. It's for Linux.
+This Linux program delivers a company's scanned mail into each person's mail folder, which it calls
+their *desk*. A clerk addresses a letter to people, roles or departments, and the program follows
+groups and absence forwarding to find who should have it. Each of them gets one copy, even if several
+deliveries run at once, or one is killed halfway and people delete their mail before it's resumed.
 
-Build it with `stet build`, and put tmp/main on your PATH as `mailroom`.
+## Delivering a letter
+Build the program with `stet build`, and put tmp/main on your PATH as `mailroom`. Then run the
+examples in this section and the next three in order, in one shell and in an empty folder. They print
+what's shown, except that each receipt has the day on which you ran it.
 
-## Try it
+It takes three commands. `rules` says who is who, and makes the *office*, which is the folder that
+holds all the mail. `post` puts a scan in the office's *spool*, where letters wait, and prints the
+letter's id. `deliver` takes each waiting letter to its desks.
 ```sh
 cat > rules.txt <<END
 person ann bob carl dora
 department sales: ann export
 department export: ann bob
 role treasurer: carl
-forward carl 2027-01-04..: dora
-forward dora 2027-01-08..: carl   # Oops: they forward to each other.
+forward carl 2000-01-01..2999-12-31: dora   # Carl is away, and Dora covers for him.
 END
 echo 'Please pay 100.' > bill.txt
 
 mailroom office rules rules.txt
 id=$(mailroom office post bill.txt sales treasurer)
 mailroom office deliver
-cat office/returned/$id/receipt.txt
+ls -1 office/desks/*/*
+cat office/delivered/$id/receipt.txt
 ```
 ```text
+rules a1af637f818a4cf6 are in force
+dbf38bdf94bc0d3e2e57 delivered to 3 desks
+office/desks/ann/dbf38bdf94bc0d3e2e57-bill.txt
+office/desks/bob/dbf38bdf94bc0d3e2e57-bill.txt
+office/desks/dora/dbf38bdf94bc0d3e2e57-bill.txt
 Receipt for dbf38bdf94bc0d3e2e57-bill.txt
 
 Addressed to sales, treasurer
-Routed on 2027-01-09 by rules 2f3ce8f69e800d32
+Routed on 2027-01-09 by rules a1af637f818a4cf6
   to ann: sales > ann
   to bob: sales > export > bob
-  dead end: treasurer > carl: loop with no real recipient, among carl, dora
-Outcome: delivered to 2 desks, and returned to the mailroom
+  to dora: treasurer > carl (away) > dora
+Outcome: delivered to 3 desks
 ```
-Mend the rules, and send it on. Dora gets it, and Ann and Bob don't get it again.
+Ann is in two of those groups, but gets one copy. The receipt shows one shortest route to each desk.
+Each run of `deliver` is a *deliverer*. To deliver letters as they arrive, leave a *watcher* running,
+with `mailroom office deliver --watch`.
+
+## When a letter returns
+A *dead end* is a name from which no desk can be reached, such as an unknown address, a group with no
+members or a forwarding loop. A letter that has one still goes to everyone who can be reached, and
+also returns to the mailroom with its scan. Here Carl and Dora forward to each other.
+```sh
+echo 'forward dora 2000-01-01..2999-12-31: carl' >> rules.txt
+echo 'Please pay 200.' > bill.txt
+
+mailroom office rules rules.txt
+id=$(mailroom office post bill.txt sales treasurer)
+mailroom office deliver
+```
+```text
+rules 2f60573f842882be are in force
+bdf575bf9aa3f25630e6 delivered to 2 desks, and returned to the mailroom
+bdf575bf9aa3f25630e6 dead end: treasurer > carl: loop with no real recipient, among carl, dora
+```
+Mend the rules, and send the letter on with `resend`. Dora gets it, and Ann and Bob don't get it
+again.
 ```sh
 sed -i '/^forward dora/d' rules.txt
 mailroom office rules rules.txt
 mailroom office resend $id
 mailroom office deliver
-ls office/desks/*
+```
+```text
+rules a1af637f818a4cf6 are in force
+bdf575bf9aa3f25630e6 is back in the spool
+bdf575bf9aa3f25630e6 delivered to 1 desk
 ```
 
 ## Personal letters
-A personal letter is never forwarded. Carl is on holiday here, and Dora covers for him, but his
-payslip waits on his own desk.
+A personal letter is never forwarded. Dora covers for Carl, but his payslip waits on his own desk.
 ```sh
-cat > rules.txt <<END
-person carl dora
-role treasurer: carl
-forward carl 2027-01-04..2027-01-17: dora
-END
 echo 'Pay for January.' > pay.txt
-
-mailroom office rules rules.txt
 id=$(mailroom office post pay.txt treasurer --personal)
 mailroom office deliver
 cat office/delivered/$id/receipt.txt
 ```
 ```text
+d610f49581496bc5db72 delivered to 1 desk
 Receipt for d610f49581496bc5db72-pay.txt
 
 Addressed personally to treasurer
-Routed on 2027-01-09 by rules 5d56965f1d0be21d
-  to carl: treasurer > carl (back on 2027-01-18)
+Routed on 2027-01-09 by rules a1af637f818a4cf6
+  to carl: treasurer > carl (back on 3000-01-01)
 Outcome: delivered to 1 desk
 ```
 - A letter also becomes personal if the rules that route it list one of its addresses as
@@ -80,33 +110,42 @@ While a letter waits in the spool, `readdress` replaces its addresses. The next 
 afresh, and its receipt shows only the new ones.
 ```sh
 echo 'Please pay 250.' > bill.txt
-id=$(mailroom office post bill.txt dora)
+id=$(mailroom office post bill.txt bob)
 mailroom office readdress $id treasurer
 mailroom office deliver
 ```
-- It keeps its id. **Only the addresses that it was first posted to make a post a repeat,** so posting
-  the scan to its new ones makes a second letter.
-- Repeating the first post doesn't bring the old addresses back. Its message then ends with the new
-  ones, as in `, now addressed to treasurer`, and so it does after a resend to other addresses.
-- To send it to the first addresses after all, give them to `readdress` while it's in the spool, or to
-  `resend` if it has returned. Once it's delivered, post the scan under another file name. That's a
-  new letter, so anyone at those addresses gets it, even if they had the first.
-- A letter that's held up can be corrected too, as long as that trip has given nobody a copy. After
-  that it's too late: `readdress` says so, changes nothing and exits with 1.
+```text
+9b14e8ab4a9ea4a79100 is now addressed to treasurer
+9b14e8ab4a9ea4a79100 delivered to 1 desk
+```
+- A letter that a blocked desk holds up can be corrected too, until that trip has given someone a
+  copy. After that it's too late: `readdress` says so, changes nothing and exits with 1.
 - To mark the letter as you correct it, or afterward, use `readdress ID ADDRESS... --personal`. That
   works on a resent or held-up letter too, and marks nothing if it's refused.
 - A personal letter stays personal. A resent one keeps its earlier trips on its receipt, and those
   who had it then don't get it again.
 
+## Repeating a post
+If you can't tell whether a post went through, repeat it. The same scan, under the same file name and
+to the same addresses, is one letter, so `post` prints the same id and says where that letter is. Any
+difference makes another letter, except for `--personal`.
+- A corrected or resent letter keeps its id. **Only the addresses that it was first posted to make a
+  post a repeat,** so posting the scan to its new ones makes a second letter.
+- Repeating the first post doesn't bring the old addresses back. Its message then ends with the new
+  ones, as in `, now addressed to treasurer`, and so it does after a resend to other addresses.
+- To send it to the first addresses after all, give them to `readdress` while it's in the spool, or to
+  `resend` if it has returned. Once it's delivered, post the scan under another file name. That's a
+  new letter, so anyone at those addresses gets it, even if they had the first.
+
 ## Commands
 | `mailroom OFFICE …` | What it does |
 |-|-|
-| `rules FILE` | Checks the rules and puts them in force. The first time, it creates the office. |
-| `route ADDRESS... [--on DAY] [--personal]` | Shows where a letter would go. It exits with 1 if there's a dead end. |
-| `post SCAN ADDRESS... [--personal]` | Copies a scan into the spool, and prints the letter's id. It's safe to repeat. |
-| `readdress ID ADDRESS... [--personal]` | Replaces the addresses of a letter that's waiting in the spool. For a returned one, use `resend`. |
-| `deliver [--watch]` | Delivers what's in the spool, and with `--watch` whatever arrives. Run as many as you like, and kill them when you like. |
-| `resend ID [ADDRESS...] [--personal]` | Puts a returned letter back in the spool, with new addresses if you give any, and otherwise those of its receipt's last trip. |
+| `rules FILE` | It checks the rules and puts them in force. The first time, it creates the office. |
+| `route ADDRESS... [--on DAY] [--personal]` | It shows where a letter would go, and exits with 1 if there's a dead end. |
+| `post SCAN ADDRESS... [--personal]` | It copies a scan into the spool, and prints the letter's id. |
+| `readdress ID ADDRESS... [--personal]` | It replaces the addresses of a letter that's waiting in the spool. For a returned one, use `resend`. |
+| `deliver [--watch]` | It delivers what's in the spool, and with `--watch` whatever arrives. Run as many as you like, and kill them when you like. |
+| `resend ID [ADDRESS...] [--personal]` | It puts a returned letter back in the spool, with new addresses if you give any, and otherwise those of its receipt's last trip. |
 
 A command exits with 1 if it fails, and with 2 for a wrong command line. `deliver` fails if trouble
 kept a letter in the spool, but not because one was returned. It prints a held-up letter's dead ends
@@ -118,18 +157,16 @@ A watcher stops once OFFICE no longer names the folder that it opened, as after 
 ## The rules file
 | Line | Meaning |
 |-|-|
-| `person NAME...` | Each has a desk. |
+| `person NAME...` | Each of them has a desk. |
 | `role NAME: NAME...`, `department …`, `group …` | Its mail goes to its members, who may be other groups. |
-| `forward NAME DAYS: NAME...` | On those days, a person's or a group's ordinary mail goes to the others instead. |
+| `forward NAME DAYS: NAME...` | On those days, a person's or a group's ordinary mail goes to the others instead. If several forwards cover a day, they all apply. |
 | `confidential NAME...` | A letter that's addressed to any of them is personal. |
 
 DAYS is `2027-01-04`, `2027-01-04..2027-01-15` (both included) or `2027-01-04..`, in the deliverer's
 local time. A name is ASCII letters, digits and `._-`, and case doesn't matter. `#` starts a comment.
 
-`rules` refuses a file that has no person, that stays open for writing for two seconds, or that
-changes while it's read. The old rules then stay in force. Linux only says whether a file is open to
-its owner, or to root, and only on a local disk. **Any other file is taken at once, even if it's
-unfinished,** and so is one that's given as `/dev/stdin` or `/dev/fd/N`. A pipe is read to its end.
+`rules` refuses a file that has a mistake or no person, that stays open for writing for two seconds,
+or that changes while it's read. The old rules then stay in force. It reads a pipe to its end.
 
 ## The office
 ```text
@@ -140,20 +177,22 @@ desks/NAME/       a person's mail folder, with read-only hard links named ID-SCA
 delivered/ID/     receipt.txt and letter.json, and the scan if its last trip gave nobody a new copy
 returned/ID/      receipt.txt, letter.json and the scan
 ```
+The folders spool/, delivered/ and returned/ are the *trays*.
+
 A deliverer claims a letter by an flock on its folder. It makes a hard link for each recipient
-inside that folder, and saves the plan. It then renames each link onto its desk, which delivers the
-copy and uses it up in one step. So whoever resumes the letter just moves the links that are left.
+inside that folder, and saves the list of them. It then renames each link onto its desk, which
+delivers the copy and uses it up in one step. So whoever resumes the letter just moves the links that
+are left.
 
-That takes **one local, journaling file system** for the whole office, such as ext4 or XFS. Run all
-the commands as one user. Desks are made when they're first needed. They and the trays are closed to
-other users, except those in the mailroom user's own group, so don't share that group. To give
-someone their desk, make them its owner, and keep it writable for the mailroom's user, as with
-`chown ann desks/ann; chmod 770 desks/ann`. **Don't use `chown -R`.** The copies of a letter are one
-file, so that would let them rewrite other people's mail.
+## Who may read the mail
+Run all the commands as one user. Desks are made when they're first needed. They and the trays are
+closed to other users, except those in the mailroom user's own group, so don't share that group.
+Every new folder is 775 at most, whatever the umask, though a default ACL above the office can allow
+more (see Limits).
 
-Every new folder is 775 at most, whatever the umask. But if the office is to go below a folder whose
-default ACL lets other users write, or below a setgid one with umask 002, make its parent yourself
-first. Whoever may write to a folder above the office can swap the whole office.
+To give someone their desk, make them its owner, and keep it writable for the mailroom's user, as with
+`chown ann office/desks/ann; chmod 770 office/desks/ann`. **Don't use `chown -R`.** The copies of a
+letter are one file, so that would let them rewrite other people's mail.
 
 A new office may be in a shared folder. The first `rules` gives the office and its folders the
 mailroom user's own group, and removes their ACLs. If it can't close one, it names that folder, exits
@@ -167,13 +206,41 @@ find office -type d -exec chmod g-s,o-w {} +
 find office -mindepth 1 -type d ! -path office/desks -exec chmod o-rwx {} +
 ```
 
-Linux only says whether a scan is still being written to the file's owner, or to root. If the scanner
-writes as another user, or the scan is given as `/dev/stdin`, `post` takes it only once it has been
-unchanged for five seconds. It waits out the rest of that time, and refuses the scan if it changes
-meanwhile. **A scanner that pauses for longer can still be caught halfway,** and so can one whose
-files are dated by a clock that's behind.
+## Limits
+**Setting up an office**
+- The whole office has to be on one local, journaling file system, such as ext4 or XFS.
+- With umask 027 or 077, the office and `desks/` must be opened too, before someone can reach their
+  own desk. `chmod o+x office office/desks` does that.
+- Whoever may write to a folder above the office can swap the whole office. So if it's to go below a
+  folder whose default ACL lets other users write, or below a setgid one with umask 002, make its
+  parent yourself first.
+
+**Unfinished files**
+- A scanner that closes its file between pages can be caught halfway, even where Linux can tell
+  whether the file is open. Post a scan only once its last page is written.
+- Linux only tells that to the file's owner or to root, only on a local disk, and not of a file that's
+  given as `/dev/stdin` or `/dev/fd/N`.
+- Where Linux can't tell, `post` takes a scan only once it has been unchanged for five seconds. It
+  waits out the rest of that time, and refuses the scan if it changes meanwhile. A scanner that pauses
+  for longer can still be caught halfway, and so can one whose files are dated by a clock that's
+  behind.
+- Where Linux can't tell, `rules` takes its file at once, even if it's unfinished.
+
+**Tidying by hand**
+- Clearing out `delivered/` lets a repeated post deliver again, since a letter's folder is the only
+  record that it was posted. The same goes for `returned/`.
+- A copy that's gone from a letter's folder in the spool counts as delivered. If you delete one by
+  hand, that person never gets it, though the receipt says that they did.
+
+**Output**
+- A deliverer that's killed may not print its last letter's dead ends. The receipt has them.
+- A command whose output can't be written may exit with 101, though it has done its work.
 
 ## What's proved
+The compiler proves the statements in this section for every input, when you run `stet prove`. They
+cover who should get a letter, and the order of the steps that deliver it. That the disk then ends up
+with one copy on each desk is only tested.
+
 A letter makes one *trip* when it's posted, and another for each resend. A trip's *plan* is the list
 of desks and dead ends that a deliverer works out and saves. To *sync* is to make a change outlast a
 power cut.
@@ -244,39 +311,65 @@ copies, but mostly not which open folder a name is looked up in. They assume the
 libraries, and don't rule out a panic. Two things are checked at run time: that a name is safe as a
 folder's name, and that a version of the rules still matches its hash when it's loaded.
 
-A copy that's gone from the letter's folder counts as delivered. **If you delete one from the spool
-by hand,** that person never gets it, though the receipt says that they did.
-
 ## What's only tested
-- **That the disk ends up as the plan says,** with one whole copy for each desk. That takes the
-  locks, the syncs, the search for an earlier post and a letter's id. Simulations try kills, power
-  cuts, disk errors and races, while recipients delete their mail and the rules change. They also
-  stall `deliver`, `post` and `resend` before each file operation, while others move the letter.
-  Scripts race and kill real deliverers, and send one letter to 66,000 desks.
-- **Telling that a copy is on its desk already,** as a power cut can leave it. The proofs don't say
-  that `deliver` and `readdress` compare the right two files, so only tests show that another file
-  of that name isn't taken for the copy.
-- **That a late mark holds, and hangs nothing,** whatever else is running. That takes the locks and
-  the syncs too. Simulations stall `post --personal`, `deliver` and `resend` against each other, and
-  cut the power. A script races real ones. `readdress --personal` is simulated in the same way,
-  against `deliver`, `post` and another `readdress`.
-- **That no copy goes out by the old addresses after a `readdress`, and that it hangs nothing.** That
-  takes the locks and the syncs as well. Simulations stall it against `deliver`, `post`, `resend` and
-  itself, and cut the power. A script races real ones. That it accepts every letter that has reached
-  nobody on this trip is only tested too.
-- **Reading the command line and the rules file,** keeping the rules' versions, and finding today's
-  date.
-- **That a letter is routed by the rules in force.** Its plan is proved to name the version that the
-  deliverer just read, but not that the rules which it holds in memory are that version's.
-- **The text** of receipts and messages, and when they're printed, as for a held-up letter.
-- **That each route is a shortest one,** and that a loop's report names just that loop. Both are
-  compared with a slow model, on up to 40 names, for ordinary letters. Personal ones use the same
-  search.
-- **Refusing a scan** that's still being written or changes before it's copied whole, the five
-  seconds' wait, and clearing away the draft of a post that fails.
-- **That a watcher stops** once its office is moved or replaced.
-- **Refusing a rules file** that's unfinished or has no person.
-- **The addresses** that `post` gives a letter, and those that a repeated post reports.
-- **The modes** of folders and of the posted scan, and **that a new office is closed.** A script works
-  out what others may do from the real owners, modes and ACLs. No test runs as another user, or
+`stet test --scripts` runs the tests. Most of them run the program on a simulated machine, and the
+scripts in test/ run it on a real disk. They try many cases of what follows, but nothing proves it.
+
+**Delivery**
+- The disk ends up as the plan says, with one whole copy for each desk. That depends on the locks, the
+  syncs, a letter's id and the search for an earlier post. Simulations try kills, power cuts, disk
+  errors and races, while recipients delete their mail and the rules change. They also stall
+  `deliver`, `post` and `resend` before each file operation, while others move the letter. Scripts
+  race and kill real deliverers, and send one letter to 66,000 desks.
+- `deliver` and `readdress` can tell that a copy is on its desk already, as a power cut can leave it,
+  and don't take another file of that name for the copy. The proofs don't say that they compare the
+  right two files.
+- A letter is routed by the rules in force. Its plan is proved to name the version that the deliverer
+  just read, but it's only tested that the rules which it holds in memory are that version's.
+- Each route is a shortest one, and a loop's report names just that loop. Both are compared with a
+  slow model, on up to 40 names, for ordinary letters. Personal ones use the same search.
+- A watcher stops once its office is moved or replaced.
+
+**Marks and corrections**
+- A letter that's marked as personal after its post stays personal, whatever else is running, and
+  marking it hangs no other command. Simulations stall `post --personal`, `deliver` and `resend`
+  against each other, and cut the power, and a script races real ones. `readdress --personal` is
+  simulated in the same way, against `deliver`, `post` and another `readdress`.
+- No copy goes out by the old addresses after a `readdress`, and it hangs no other command.
+  Simulations stall it against `deliver`, `post`, `resend` and itself, and cut the power, and a script
+  races real ones.
+- `readdress` accepts every letter in the spool that has reached nobody on this trip.
+
+**Input and output**
+- The program reads its command line and the rules file correctly, keeps each version of the rules,
+  and finds today's date.
+- `rules` refuses a file that's still open for writing, changes as it's read or has no person.
+- `post` refuses a scan that's still being written, or that changes before it's copied whole. It waits
+  five seconds where it has to, and clears away its draft if it fails.
+- `post` gives a letter the addresses that it was asked to, and a repeated post reports those that the
+  letter has now.
+- Receipts and messages have the right text, and are printed at the right time, even for a letter
+  that's held up.
+
+**Permissions**
+- Folders and posted scans get the right modes, and a new office is closed to other users. A script
+  works out what others may do from the real owners, modes and ACLs. No test runs as another user, or
   delivers to a desk that belongs to one.
+
+## Where the code and its tests are
+NOTES.md has the rules that must always hold, and the smaller ones that this page leaves out. The
+files below are in src/. The tests share the helpers in scene.tests and recipients.tests.
+
+| Subject | Code (.stet) | Tests (.tests) |
+|-|-|-|
+| The command line, and `route` | main | main |
+| The rules file and its versions | rules_file, editions, closed_files | rules_file, installing |
+| Who gets a letter | rules, routing, reach, dead_ends | routing, personal |
+| Making an office | new_office, layout | new_office |
+| The locks | office | office |
+| Posting | posting, closed_files | posting, repeated_posts |
+| Marking a letter late | marking | marking |
+| Correcting | readdressing | readdressing |
+| Resending | resending | resending |
+| Delivering | delivery, letters, copies, receipts | delivery, held_up |
+| Watching the spool | spool_run | watching |

@@ -72,7 +72,8 @@ test "a copy that a power cut left under both of its names counts once" with sce
   })
 }
 
-// Under these rules, sales has none of the people that it has under the company's.
+// In the tests from here on, people take their mail away, and the rules change, before the delivery
+// is finished. Under these rules, sales has none of the people that it has under the company's.
 const reorganized = "person ann bob carl dora\ngroup sales: carl dora"
 
 test "whatever fails, the next deliverer finishes with one copy each" with scenarios {
